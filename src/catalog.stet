@@ -5,11 +5,14 @@ import ./orbits
 // A design whose blocks name more disks than this in all is too large a table to be practical.
 const max_table_entries = 1 << 22
 
-pub table Family | description: Str {
-  complete       | "every set of disks"
+pub table Family   | description: Str {
+  projective_plane | "a projective plane"
+  complete         | "every set of disks"
+  affine           | "an orbit in a finite field"
+  projective_line  | "an orbit on a projective line"
 }
 
-pub data Found { family: Family, design: Design }
+pub data Found { family: Family, is_complement: Bool, design: Design }
 
 // A construction that's worth trying, and the most blocks that it can give.
 data Candidate { family: Family, blocks: Int }
@@ -18,21 +21,32 @@ pub fn find(disks: DiskCount, width: Width) -> Found? {
   claim if result is some(found) { found.design.disks == disks and found.design.width == width }
 
   if width >= disks { return none }
-  for candidate in candidates(disks, width) {
-    blocks = construct(candidate, disks, width) else continue
+
+  // The disks that a design's blocks leave out form a design too, so build the narrower one.
+  is_complement = 2 <= disks - width < width
+  built_width = if is_complement { disks - width } else { width }
+  for candidate in candidates(disks, built_width, max_table_entries / width) {
+    var blocks = construct(candidate, disks, built_width) else continue
+    if is_complement { blocks = blocks.map(block => complement(block, disks)) }
     design = Design.checked(disks, width, blocks) else panic("a construction is unbalanced")
-    return Found { family: candidate.family, design }
+    return Found { family: candidate.family, is_complement, design }
   }
 
   none
 }
 
 // Lists the smallest first.
-fn candidates(disks: DiskCount, width: Width) -> List<Candidate> {
-  max_blocks = max_table_entries / width
+fn candidates(disks: DiskCount, width: Width, max_blocks: Size) -> List<Candidate> {
   var listed = List<Candidate>()
-  if orbits.complete_size(disks, width, max_blocks) is some(blocks) {
-    listed.push(Candidate { family: :complete, blocks })
+  for family in Family.all {
+    size = match family {
+      :projective_plane => orbits.projective_plane_size(disks, width)
+      :complete => orbits.complete_size(disks, width, max_blocks)
+      :affine => orbits.affine_size(disks, width)
+      :projective_line => orbits.projective_line_size(disks, width)
+    }
+
+    if size is some(blocks) and blocks <= max_blocks { listed.push(Candidate { family, blocks }) }
   }
 
   listed.sorted_by(candidate => candidate.blocks)
@@ -40,6 +54,13 @@ fn candidates(disks: DiskCount, width: Width) -> List<Candidate> {
 
 fn construct(candidate: Candidate, disks: DiskCount, width: Width) -> List<Block>? {
   match candidate.family {
+    :projective_plane => orbits.projective_plane(disks, width)
     :complete => orbits.complete(disks, width)
+    :affine => orbits.affine(disks, width)
+    :projective_line => orbits.projective_line(disks, width)
   }
+}
+
+fn complement(block: Block, disks: DiskCount) -> Block {
+  List.filled_by(disks, disk => u8(disk)).filter(disk => not block.has(disk))
 }

@@ -1,15 +1,15 @@
 // Designs that are the orbit of one block. If a group of permutations can take any pair of disks to
 // any other pair, the images of any block under that group cover all pairs equally.
 import ./design { Block, DiskCount, Width }
+import ./field { Field, prime_base }
 
 // Says which disk each disk moves to.
 type Permutation = List<u8>
 
 // Every set of `width` disks, which is the orbit under all permutations.
 pub fn complete(disks: DiskCount, width: Width) -> List<Block> {
-  rotate = List.filled_by(disks, disk => u8((disk + 1) % disks))
   swap_first_two = List.filled_by(disks, disk => u8(if disk < 2 { 1 - disk } else { disk }))
-  orbit(List.filled_by(width, disk => u8(disk)), [rotate, swap_first_two])
+  orbit(List.filled_by(width, disk => u8(disk)), [rotation(disks), swap_first_two])
 }
 
 // Returns none if the count is over `limit`.
@@ -21,6 +21,95 @@ pub fn complete_size(disks: DiskCount, width: Width, limit: Size) -> Int? {
   }
 
   size
+}
+
+// The disks are a field's elements, and the group is the maps from x to ax + b.
+pub fn affine(disks: DiskCount, width: Width) -> List<Block> {
+  numbers = Field(disks)
+  orbit(symmetric_block(numbers, width, 1), affine_maps(numbers))
+}
+
+// Returns a bound on the number of blocks, or none if there's no field of this size.
+pub fn affine_size(disks: DiskCount, width: Width) -> Int? {
+  prime = try prime_base(disks)
+
+  // The block is then a subfield, which its own shifts leave in place. Its images are the lines of
+  // an affine geometry.
+  is_subfield = prime_base(width) == prime and (disks - 1) % (width - 1) == 0
+  disks * (disks - 1) / symmetry(disks, width, 1) / if is_subfield { width } else { 1 }
+}
+
+// The disks are a field's elements and one more for infinity, and the group is the maps from x to
+// (ax + b) / (cx + d).
+pub fn projective_line(disks: DiskCount, width: Width) -> List<Block> {
+  numbers = Field(disks - 1)
+  infinity = numbers.order
+  var generators = affine_maps(numbers)
+  for edit generator in generators { generator.push(u8(infinity)) }
+  generators.push(List.filled_by(disks, x => {
+    u8(if x == 0 { infinity } else if x == infinity { 0 } else { numbers.inverse(x) })
+  }))
+
+  orbit(symmetric_block(numbers, width, 2), generators)
+}
+
+pub fn projective_line_size(disks: DiskCount, width: Width) -> Int? {
+  _ = try prime_base(disks - 1)
+  disks * (disks - 1) * (disks - 2) / symmetry(disks - 1, width, 2)
+}
+
+// Singer's construction. The plane's points are the elements of a field of order q³, apart from a
+// factor in its subfield of order q. Multiplying by the generator rotates the points, and takes the
+// line through 1 and the generator to every other line.
+pub fn projective_plane(disks: DiskCount, width: Width) -> List<Block> {
+  q = width - 1
+  numbers = Field(q * q * q)
+  var line: Block = [0, 1]
+  for step in 0..q - 1 {
+    point = numbers.add(numbers.power(1), numbers.power(step * disks))
+    line.push(u8(numbers.log(point) % disks))
+  }
+
+  orbit(line, [rotation(disks)])
+}
+
+pub fn projective_plane_size(disks: DiskCount, width: Width) -> Int? {
+  q = width - 1
+  if disks == q * q + q + 1 and prime_base(q) is not none { disks } else { none }
+}
+
+fn rotation(disks: DiskCount) -> Permutation {
+  List.filled_by(disks, disk => u8((disk + 1) % disks))
+}
+
+fn affine_maps(numbers: Field) -> List<Permutation> {
+  [
+    List.filled_by(numbers.order, x => u8(numbers.add(x, 1))),
+    List.filled_by(numbers.order, x => u8(numbers.multiply(x, numbers.power(1)))),
+  ]
+}
+
+// The orbit is smaller if more maps leave the block in place. So the block is made from cosets of
+// the largest multiplicative subgroup that fits, and up to `fixed_points` of 0 and infinity.
+fn symmetric_block(numbers: Field, width: Width, fixed_points: Int) -> Block {
+  subgroup = symmetry(numbers.order, width, fixed_points)
+  var block = Block()
+  for coset in 0..min(width, numbers.order - 1) / subgroup {
+    for step in 0..subgroup {
+      block.push(u8(numbers.power(coset + step * (numbers.order - 1) / subgroup)))
+    }
+  }
+
+  if block.size < width { block.push(0) }
+  if block.size < width { block.push(u8(numbers.order)) }
+  block
+}
+
+// Returns the order of that subgroup.
+fn symmetry(order: Int, width: Width, fixed_points: Int) -> Int {
+  var best = 1
+  for fixed in 0..=min(fixed_points, width - 1) { best = max(best, (order - 1).gcd(width - fixed)) }
+  best
 }
 
 fn orbit(base: Block, generators: [Permutation]) -> List<Block> {

@@ -4,11 +4,12 @@ import ./design { Design }
 
 pub fn design_summary(found: Found) -> Text {
   design = found.design
-  """
-    Design for {design.disks} disks and width {design.width}: {found.family.description}.
-    It has {design.blocks.size.with_commas()} blocks. Each disk is in {design.blocks_per_disk().with_commas()}, and each pair of disks in {design.blocks_per_pair.with_commas()}.
-
-    """
+  complement = if found.is_complement { "the complement of " } else { "" }
+  "Design for {design.disks} disks and width {design.width}: "
+    + "{complement}{found.family.description}.\n"
+    + "It has {design.blocks.size.with_commas()} blocks. "
+    + "Each disk is in {design.blocks_per_disk().with_commas()}, "
+    + "and each pair of disks in {design.blocks_per_pair.with_commas()}.\n"
 }
 
 pub fn design_blocks(design: Design) -> Text {

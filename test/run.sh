@@ -16,3 +16,7 @@ expect_balanced() {
 }
 
 expect_balanced 12 4
+expect_balanced 49 7
+expect_balanced 57 8
+expect_balanced 37 30
+expect_balanced 24 8

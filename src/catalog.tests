@@ -1,0 +1,26 @@
+fn block_count(disks: DiskCount, width: Width) -> Int? { find(disks, width)?.design.blocks.size }
+
+test "every projective plane that fits is found" {
+  q = each(2, 3, 4, 5, 7, 8, 9, 11, 13)
+  disks = q * q + q + 1
+  expect block_count(disks, q + 1) == disks
+  expect block_count(disks, disks - q - 1) == disks
+}
+
+test "affine geometries have each pair of disks in one block" {
+  (disks, width) = each((9, 3), (16, 4), (25, 5), (27, 3), (49, 7), (64, 4), (64, 8), (256, 16))
+  expect find(disks, width)?.design.blocks_per_pair == 1
+}
+
+test "every candidate is a design, within the size that it promised" {
+  disks = each(3..=20)
+  for width in 2..disks {
+    for candidate in candidates(disks, width, 3_000) {
+      blocks = construct(candidate, disks, width) else continue
+      expect blocks.size <= candidate.blocks
+      expect Design.checked(disks, width, blocks) is not none
+    }
+  }
+}
+
+expect find(5, 5) is none and find(5, 8) is none
