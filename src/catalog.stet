@@ -1,16 +1,17 @@
 // Chooses the smallest design that the known families have for a size.
 import ./design { Block, Design, DiskCount, Width }
+import ./differences
 import ./orbits
 
 // A design whose blocks name more disks than this in all is too large a table to be practical.
 const max_table_entries = 1 << 22
 
-pub table Family   | description: Str {
-  projective_plane | "a projective plane"
-  complete         | "every set of disks"
-  affine           | "an orbit in a finite field"
-  projective_line  | "an orbit on a projective line"
-}
+pub type Family =
+  | projective_plane
+  | complete
+  | affine
+  | projective_line
+  | differences(differences.Shape)
 
 pub data Found { family: Family, is_complement: Bool, design: Design }
 
@@ -37,13 +38,17 @@ pub fn find(disks: DiskCount, width: Width) -> Found? {
 
 // Lists the smallest first.
 fn candidates(disks: DiskCount, width: Width, max_blocks: Size) -> List<Candidate> {
+  var families: List<Family> = [:projective_plane, :complete, :affine, :projective_line]
+  for shape in differences.shapes(disks, width) { families.push(:differences(shape)) }
+
   var listed = List<Candidate>()
-  for family in Family.all {
-    size = match family {
+  for family in families {
+    size: Int? = match family {
       :projective_plane => orbits.projective_plane_size(disks, width)
       :complete => orbits.complete_size(disks, width, max_blocks)
       :affine => orbits.affine_size(disks, width)
       :projective_line => orbits.projective_line_size(disks, width)
+      :differences(shape) => shape.blocks()
     }
 
     if size is some(blocks) and blocks <= max_blocks { listed.push(Candidate { family, blocks }) }
@@ -52,12 +57,14 @@ fn candidates(disks: DiskCount, width: Width, max_blocks: Size) -> List<Candidat
   listed.sorted_by(candidate => candidate.blocks)
 }
 
+// Only a search can come back with nothing.
 fn construct(candidate: Candidate, disks: DiskCount, width: Width) -> List<Block>? {
   match candidate.family {
     :projective_plane => orbits.projective_plane(disks, width)
     :complete => orbits.complete(disks, width)
     :affine => orbits.affine(disks, width)
     :projective_line => orbits.projective_line(disks, width)
+    :differences(shape) => differences.search(shape, width)
   }
 }
 

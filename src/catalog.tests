@@ -12,15 +12,25 @@ test "affine geometries have each pair of disks in one block" {
   expect find(disks, width)?.design.blocks_per_pair == 1
 }
 
-test "every candidate is a design, within the size that it promised" {
+test "every orbit is a design, within the size that it promised" {
   disks = each(3..=20)
   for width in 2..disks {
     for candidate in candidates(disks, width, 3_000) {
-      blocks = construct(candidate, disks, width) else continue
+      if candidate.family is :differences(_) { continue }  // The next test has these.
+      blocks = construct(candidate, disks, width) else panic("only a search can fail")
       expect blocks.size <= candidate.blocks
       expect Design.checked(disks, width, blocks) is not none
     }
   }
+}
+
+// `find` panics if what the search gives it is unbalanced.
+test "the search finds small designs where there's no field" {
+  expect block_count(15, 7) == 15   // An odd ring.
+  expect block_count(22, 4) == 154  // An even ring.
+  expect block_count(24, 6) == 92   // An odd ring and a hub.
+  expect block_count(15, 5) == 42   // An even ring and a hub.
+  expect block_count(36, 6) == 210
 }
 
 expect find(5, 5) is none and find(5, 8) is none

@@ -20,3 +20,5 @@ expect_balanced 49 7
 expect_balanced 57 8
 expect_balanced 37 30
 expect_balanced 24 8
+expect_balanced 36 9
+expect_balanced 40 10
