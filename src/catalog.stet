@@ -1,10 +1,12 @@
 // Chooses the smallest design that the known families have for a size.
-import ./design { Block, Design, DiskCount, Width }
+import ./design { Block, Design, DiskCount, Width, max_disks }
 import ./differences
 import ./orbits
 
 // A design whose blocks name more disks than this in all is too large a table to be practical.
 const max_table_entries = 1 << 22
+
+const enough_suggestions = 2
 
 pub type Family =
   | projective_plane
@@ -34,6 +36,26 @@ pub fn find(disks: DiskCount, width: Width) -> Found? {
   }
 
   none
+}
+
+// Returns the nearest sizes that have a design, and differ in only the disks or only the width.
+pub fn nearby(disks: DiskCount, width: Width) -> List<Design> {
+  var designs = List<Design>()
+  var directions: List<(Int, Int)> = [(0, -1), (0, 1), (1, 0), (-1, 0)]
+  for distance in 1..max_disks {
+    // Each direction gives one suggestion at most.
+    directions.retain(((more_disks, more_width)) => {
+      other_disks = DiskCount.of(disks + more_disks * distance) else return false
+      other_width = Width.of(width + more_width * distance) else return false
+      found = find(other_disks, other_width) else return true
+      designs.push(found.design)
+      false
+    })
+
+    if designs.size >= enough_suggestions { break }
+  }
+
+  designs
 }
 
 // Lists the smallest first.

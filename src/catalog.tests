@@ -34,3 +34,18 @@ test "the search finds small designs where there's no field" {
 }
 
 expect find(5, 5) is none and find(5, 8) is none
+
+fn nearby_sizes(disks: DiskCount, width: Width) -> List<(Int, Int)> {
+  nearby(disks, width).map(design => (Int(design.disks), Int(design.width)))
+}
+
+test "the nearest sizes that work are suggested" {
+  expect find(36, 18) is none
+  expect nearby_sizes(36, 18) == [(37, 18), (33, 18)]
+  expect nearby_sizes(5, 8) == [(5, 4), (9, 8)]
+}
+
+test "there's a suggestion at the ends of the ranges" {
+  expect nearby_sizes(3, 256) == [(3, 2)]
+  expect nearby_sizes(256, 256) == [(256, 255)]
+}

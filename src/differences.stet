@@ -9,8 +9,9 @@ import ./design { Block, DiskCount, Width, max_disks }
 // The search is limited by moves and not by time, so that every machine finds the same design.
 const max_moves = 1_000_000
 
-// Beyond this it seldom succeeds, and each failure takes most of a second.
+// Beyond these it seldom succeeds, and each failure takes most of a second.
 const max_width = 12
+const max_disks_times_width = 640
 
 pub data Shape {
   ring_size: Int,
@@ -24,7 +25,7 @@ pub fn Shape.blocks(self) -> Int { @ring_size * (@ring_blocks + @hub_blocks) }
 // easier to find.
 pub fn shapes(disks: DiskCount, width: Width) -> List<Shape> {
   var listed = List<Shape>()
-  if width > max_width { return listed }
+  if width > max_width or disks * width > max_disks_times_width { return listed }
 
   // In a ring of even size, opposite disks give their distance twice, so its count has to be even.
   pairs = width * (width - 1)

@@ -36,7 +36,9 @@ fn run(command: Command) -> Text {
 fn main() -> u8 {
   command = cli.read<Command>("decluster") catch e { return cli.report(e) }
   text = run(command) catch e {
-    return io.report(1, "decluster: found no design for {e.disks} disks and width {e.width}")
+    nearby = catalog.nearby(e.disks, e.width)
+    io.print_error("decluster: {report.no_design(e.disks, e.width, nearby)}")
+    return 1
   }
 
   io.with_stdout(add => add(text)) catch e {

@@ -17,8 +17,14 @@ test "a design is printed with its blocks" with scenarios {
   })
 }
 
-test "a size with no design exits with 1" with scenarios {
-  stderr = "decluster: found no design for 5 disks and width 5\n"
+test "a size with no design exits with 1, and suggests others" with scenarios {
+  stderr = """
+    decluster: found no design for 5 disks and width 5, since a stripe has to leave some disk out.
+    Nearby sizes that work:
+      5 disks and width 4 (5 blocks)
+      6 disks and width 5 (6 blocks)
+
+    """
   with_tool(() => {
     expect run_command("design 5 5") == CommandResult { exit_code: 1, stderr }
   })

@@ -1,6 +1,6 @@
 // Words the results for the engineer.
 import ./catalog { Family, Found }
-import ./design { Design }
+import ./design { Design, DiskCount, Width }
 
 table family_name(family: Family) -> Str {
   :projective_plane => "a projective plane"
@@ -23,5 +23,17 @@ pub fn design_summary(found: Found) -> Text {
 pub fn design_blocks(design: Design) -> Text {
   var text = ""
   for block in design.blocks { text.add("{block.map(disk => "{disk}").join(" ")}\n") }
+  text
+}
+
+pub fn no_design(disks: DiskCount, width: Width, nearby: [Design]) -> Text {
+  var text = "found no design for {disks} disks and width {width}"
+  if width >= disks { text.add(", since a stripe has to leave some disk out") }
+  text.add(".\nNearby sizes that work:")
+  for design in nearby {
+    text.add("\n  {design.disks} disks and width {design.width}")
+    text.add(" ({design.blocks.size.with_commas()} blocks)")
+  }
+
   text
 }
