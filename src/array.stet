@@ -1,0 +1,62 @@
+// The disks' contents, and what failures do to them. Nothing here knows about time.
+import ./audio
+import ./layout { Layout, Piece, Place }
+
+// What a slot holds when its contents are gone, so that a read that trusted it would be noticed.
+const garbage: u64 = 0xdead_dead_dead_dead
+
+type Disk {
+  slots: List<u64>,
+  filled: Int,  // The slots below this have been written. A blank spare starts at 0.
+}
+
+pub type Array { pub readonly layout: Layout, disks: List<Disk> }
+
+// Fills the disks with the made-up audio and its parity.
+pub fn Array.new(take layout: Layout) -> Array {
+  var disks = List<Disk>()
+  for disk in 0..layout.disks {
+    size = layout.slots(disk)
+    slots = List.filled_by(size, slot => written(layout, layout.piece_at(Place { disk, slot })))
+    disks.push(Disk { slots, filled: size })
+  }
+
+  Array { layout, disks }
+}
+
+fn written(layout: Layout, piece: Piece) -> u64 {
+  if layout.block_of_piece(piece) is some(block) { return audio.block(block) }
+  var parity: u64 = 0
+  for index in 0..layout.width - 1 {
+    parity ^= audio.block(piece.stripe * (layout.width - 1) + index)
+  }
+
+  parity
+}
+
+// Whether the place holds its piece, so that it can be read without the rest of its stripe.
+pub fn Array.holds(self, place: Place) -> Bool { place.slot < @disks[place.disk].filled }
+
+// Returns none if the piece is gone, and so is another of its stripe.
+pub fn Array.read(self, piece: Piece) -> u64? {
+  place = @layout.place(piece)
+  if @holds(place) { @disks[place.disk].slots[place.slot] } else { @reconstruct(piece) }
+}
+
+fn Array.reconstruct(self, piece: Piece) -> u64? {
+  var bits: u64 = 0
+  for position in 0..@layout.width {
+    if position == piece.position { continue }
+    place = @layout.place(Piece { stripe: piece.stripe, position })
+    if not @holds(place) { return none }
+    bits ^= @disks[place.disk].slots[place.slot]
+  }
+
+  bits
+}
+
+// The disk dies, and a blank spare takes its place.
+pub fn Array.fail_disk(edit self, disk: Int) {
+  @disks[disk].slots.fill(garbage)
+  @disks[disk].filled = 0
+}
