@@ -7,7 +7,8 @@ const garbage: u64 = 0xdead_dead_dead_dead
 
 type Disk {
   slots: List<u64>,
-  filled: Int,  // The slots below this have been written. A blank spare starts at 0.
+  filled: Int,      // The slots below this have been written. A blank spare starts at 0.
+  checkpoint: Int,  // The slots below this have been flushed, and will survive an interruption.
 }
 
 pub type Array { pub readonly layout: Layout, disks: List<Disk> }
@@ -18,7 +19,7 @@ pub fn Array.new(take layout: Layout) -> Array {
   for disk in 0..layout.disks {
     size = layout.slots(disk)
     slots = List.filled_by(size, slot => written(layout, layout.piece_at(Place { disk, slot })))
-    disks.push(Disk { slots, filled: size })
+    disks.push(Disk { slots, filled: size, checkpoint: size })
   }
 
   Array { layout, disks }
@@ -59,4 +60,34 @@ fn Array.reconstruct(self, piece: Piece) -> u64? {
 pub fn Array.fail_disk(edit self, disk: Int) {
   @disks[disk].slots.fill(garbage)
   @disks[disk].filled = 0
+  @disks[disk].checkpoint = 0
+}
+
+// Returns the slot that the disk's rebuild has reached.
+pub fn Array.filled(self, disk: Int) -> Int { @disks[disk].filled }
+
+pub fn Array.is_rebuilt(self, disk: Int) -> Bool { @disks[disk].checkpoint == @layout.slots(disk) }
+
+pub fn Array.slots_since_checkpoint(self, disk: Int) -> Int {
+  @disks[disk].filled - @disks[disk].checkpoint
+}
+
+// Rebuilds the next slot from the rest of its stripe.
+pub fn Array.rebuild_slot(edit self, disk: Int) {
+  require @filled(disk) < @layout.slots(disk)
+
+  slot = @filled(disk)
+  bits = @reconstruct(@layout.piece_at(Place { disk, slot })) else panic("only one disk has failed")
+  @disks[disk].slots[slot] = bits
+  @disks[disk].filled += 1
+}
+
+pub fn Array.checkpoint(edit self, disk: Int) { @disks[disk].checkpoint = @disks[disk].filled }
+
+// What was written since the checkpoint was only in the spare's cache, so it's gone, and the
+// rebuild has to resume from there.
+pub fn Array.interrupt(edit self, disk: Int) {
+  edit spare = @disks[disk]
+  spare.slots[spare.checkpoint..spare.filled].fill(garbage)
+  spare.filled = spare.checkpoint
 }
