@@ -1,0 +1,107 @@
+// The station's live playout. Each stream plays consecutive blocks of audio, and asks for each a
+// little before it's needed.
+import random
+import ./array { Array }
+import ./audio
+import ./drives { Delay, Drives, Period }
+
+pub type StreamCount = Int where 1 <= it <= 1_000_000
+
+pub data Station {
+  streams: StreamCount,
+  block_time: Period,  // how long a block plays for
+  buffer: Delay,       // how long before it's needed a block is asked for
+  seed: Int,           // chooses where and when each stream starts
+}
+
+pub data LateRead { stream: Int, needed_at: Duration, late_by: Duration }
+
+pub data Tally {
+  reads: Int = 0,
+  missing: Int = 0,  // reads of audio that's lost
+  late: Int = 0,
+  longest_gap: Duration = 0s,
+  first_late: List<LateRead> = [],  // in the order that they were asked for
+}
+
+// A stream's next read.
+data Request { stream: Int, block: Int, asked_at: Duration, needed_at: Duration }
+
+pub type Playout {
+  station: Station,
+  library_blocks: Int,  // After the last of these, a stream goes back to the first.
+  max_listed: Int,      // An overloaded array can have too many late reads to keep.
+  requests: Heap<Request>,
+  pub readonly tally: Tally = Tally {},
+}
+
+pub fn Playout.new(station: Station, library_blocks: Int, max_listed: Int = 0) -> Playout {
+  require library_blocks > 0
+
+  var rng = random.new(station.seed), requests = Heap<Request>()
+  for stream in 0..station.streams {
+    block = rng.below(library_blocks)
+    asked_at = rng.below(station.block_time.micros()) * 1us
+    requests.push(
+      Request { stream, block, asked_at, needed_at: asked_at + station.buffer },
+      is_earlier,
+    )
+  }
+
+  Playout { station, library_blocks, max_listed, requests }
+}
+
+// Makes every read that's asked for before `end`.
+pub fn Playout.run_until(edit self, end: Duration, array: Array, edit drives: Drives) {
+  while @requests.peek() is some(request) and request.asked_at < end {
+    next = @serve(copy request, array, edit drives)
+    @requests.replace_first(next, is_earlier)
+  }
+}
+
+// Returns the stream's next request.
+fn Playout.serve(edit self, request: Request, array: Array, edit drives: Drives) -> Request {
+  @tally.reads += 1
+  fetched_at = fetch(request, array, edit drives)
+  if fetched_at is none { @tally.missing += 1 }
+
+  // Lost audio is known to be lost at once, and silence plays in its place.
+  arrived_at = fetched_at else request.asked_at
+  if arrived_at > request.needed_at {
+    late_by = arrived_at - request.needed_at
+    @tally.late += 1
+    @tally.longest_gap = max(@tally.longest_gap, late_by)
+    if @tally.first_late.size < @max_listed {
+      @tally.first_late.push(LateRead {
+        stream: request.stream,
+        needed_at: request.needed_at,
+        late_by,
+      })
+    }
+  }
+
+  // A late block is dead air, and then the stream plays on. It has one read under way at a time.
+  needed_at = max(request.needed_at, arrived_at) + @station.block_time
+  Request {
+    stream: request.stream,
+    block: (request.block + 1) % @library_blocks,
+    asked_at: max(needed_at - @station.buffer, arrived_at),
+    needed_at,
+  }
+}
+
+// Returns when the block arrives, or none if it's lost.
+fn fetch(request: Request, array: Array, edit drives: Drives) -> Duration? {
+  piece = array.layout.piece_of_block(request.block)
+  bits = try array.read(piece)
+  if bits != audio.block(request.block) { panic("a read returned the wrong audio") }
+
+  place = array.layout.place(piece)
+  if array.holds(place) {
+    drives.access(place, request.asked_at)
+  } else {
+    drives.read_rest_of_stripe(array.layout, piece, request.asked_at)
+  }
+}
+
+fn is_earlier(a: Request, b: Request) -> Bool { (a.asked_at, a.stream) < (b.asked_at, b.stream) }
