@@ -70,7 +70,7 @@ pub fn Array.lost_stripes(self) -> List<Int> {
   lost
 }
 
-fn Array.is_lost(self, stripe: Int) -> Bool {
+pub fn Array.is_lost(self, stripe: Int) -> Bool {
   var missing = 0
   for position in 0..@layout.width {
     if not @holds(@layout.place(Piece { stripe, position })) { missing += 1 }

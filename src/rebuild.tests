@@ -1,0 +1,66 @@
+import ./audio
+import ./drives { Timing }
+import ./layout { Layout }
+import ./samples { FewStripes, Sample }
+
+const unthrottled = Policy {
+  batch: 4,
+  rate: 1_000_000_000,
+  checkpoint_every: 100,
+  interruptions: 0,
+  pause: 1s,
+}
+
+// Fails disk 0, and rebuilds it with nothing else going on.
+fn run(edit array: Array, policy: Policy) -> Rebuild {
+  var drives = Drives(array.layout.disks, Timing { seek: 5ms, transfer: 1ms })
+  var rebuild = Rebuild(0, policy, 0s)
+  array.fail_disk(0)
+  while not array.is_rebuilt(0) {
+    before = rebuild.due
+    rebuild.step(edit array, edit drives)
+    expect rebuild.due >= before
+  }
+
+  rebuild
+}
+
+fn run_on_twelve_pieces(policy: Policy) -> Rebuild {
+  var array = Array(Layout.conventional(3, 3, 12, 0))
+  run(edit array, policy)
+}
+
+// A batch takes 4 ms to read, and its last write 1 ms more. The last flush takes 5 ms.
+expect run_on_twelve_pieces(unthrottled).due == 3 * 5ms + 5ms
+
+// The third batch can't start until 8 pieces' worth of time has passed.
+expect run_on_twelve_pieces(Policy { ..unthrottled, rate: 2 }).due == 4s + 5ms + 5ms
+
+test "an interruption costs its pause, and the pieces since the checkpoint" {
+  policy = Policy { ..unthrottled, interruptions: 1 }
+  expect run_on_twelve_pieces(policy).redone == 6
+  expect run_on_twelve_pieces(Policy { ..policy, checkpoint_every: 4 }).redone == 2
+  expect run_on_twelve_pieces(Policy { ..policy, checkpoint_every: 1 }).redone == 0
+  expect 1s < run_on_twelve_pieces(policy).due < 1100ms
+}
+
+type Few = Int where 1 <= it <= 40
+
+test "a rebuild meets every interruption, and still restores every block" (
+  sample: Sample,
+  stripes: FewStripes,
+  batch: Few,
+  checkpoint_every: Few,
+  interruptions: u8,
+  rate: Positive,
+  pause: Delay,
+) {
+  var array = Array(sample.layout(stripes))
+  rebuild = run(edit array, Policy { batch, rate, checkpoint_every, interruptions, pause })
+  expect rebuild.interruptions == interruptions
+  expect rebuild.redone <= Int(interruptions) * (checkpoint_every - 1)
+  for block in 0..array.layout.audio_blocks() {
+    piece = array.layout.piece_of_block(block)
+    expect array.holds(array.layout.place(piece)) and array.read(piece) == audio.block(block)
+  }
+}
