@@ -5,7 +5,7 @@
 import random
 import ./design { Block, Design, DiskCount, Width, is_disk_set }
 
-pub type StripeCount = Int where 1 <= it <= 1_000_000_000
+pub type StripeCount = Int where it >= 1
 
 // A stripe has a piece at each position from 0 to the width. One is parity, and the rest are audio.
 pub data Piece { stripe: Int, position: Int }

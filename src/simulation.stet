@@ -1,0 +1,159 @@
+// Runs the playout and the rebuilds together, from the first failure until no disk is missing.
+import ./array { Array }
+import ./audio
+import ./design { Design }
+import ./drives { Drives, ExtraLoad, Timing }
+import ./layout { Layout, StripeCount }
+import ./playout { Playout, Station, Tally }
+import ./rebuild { Policy, Rebuild }
+
+pub data Failure { disk: Int, at: Duration }
+
+pub data Scenario {
+  stripes: StripeCount,
+  timing: Timing,
+  station: Station,
+  policy: Policy,
+  failed_disk: Int,  // It fails at time 0.
+  second_failure: Failure? = none,
+  max_listed: Int,  // late reads to keep the details of
+}
+
+pub data Repair {
+  disk: Int,
+  failed_at: Duration,
+  took: Duration,  // since it failed, including any wait for the other disk's rebuild
+  redone: Int,
+}
+
+pub data Outcome {
+  stripes: Int,
+  slots: List<Int>,  // of each disk
+  repairs: List<Repair>,
+  elapsed: Duration,
+  extra_loads: List<ExtraLoad>,
+  playout: Tally,
+  late_without_failure: Int,  // in the same playout, for the same time
+  lost_stripes: List<Int>,
+  audio_blocks: Int,
+  intact_blocks: Int,
+}
+
+pub data Comparison { declustered: Outcome, conventional: Outcome }
+
+pub fn compare(design: Design, scenario: Scenario) -> Comparison {
+  declustered = Layout.declustered(design, scenario.stripes)
+  conventional =
+    Layout.conventional(design.disks, design.width, declustered.stripes(), scenario.failed_disk)
+
+  // The groups may round up to a few more stripes. Those aren't played, so the streams are the
+  // same.
+  library_blocks = declustered.audio_blocks()
+  Comparison {
+    declustered: simulate_layout(declustered, scenario, library_blocks),
+    conventional: simulate_layout(conventional, scenario, library_blocks),
+  }
+}
+
+fn simulate_layout(layout: Layout, scenario: Scenario, library_blocks: Int) -> Outcome {
+  var world = World(layout, scenario, library_blocks)
+  world.fail_disk(Failure { disk: scenario.failed_disk, at: 0s })
+  world.coming_failure = scenario.second_failure
+  var repairs = List<Repair>()
+  loop {
+    // If the second failure is still to come, the healthy time until then is skipped.
+    if world.waiting.is_empty() and world.coming_failure.take() is some(failure) {
+      world.fail_disk(Failure { disk: failure.disk, at: world.now })
+    }
+
+    failure = world.waiting.pop_front() else break
+    repairs.push(world.repair(failure, scenario.policy))
+  }
+
+  Outcome {
+    stripes: layout.stripes(),
+    slots: List.filled_by(layout.disks, disk => layout.slots(disk)),
+    repairs,
+    elapsed: max(world.now, world.drives.idle_at()),
+    extra_loads: world.drives.extra_loads(),
+    playout: world.playout.tally,
+    late_without_failure: late_without_failure(layout, scenario, library_blocks, world.now),
+    lost_stripes: world.array.lost_stripes(),
+    audio_blocks: layout.audio_blocks(),
+    intact_blocks: count_intact_blocks(world.array),
+  }
+}
+
+fn late_without_failure(
+  layout: Layout,
+  scenario: Scenario,
+  library_blocks: Int,
+  end: Duration,
+) -> Int {
+  var world = World(layout, scenario, library_blocks)
+  world.advance_to(end)
+  world.playout.tally.late
+}
+
+// Reads every block back, and compares it with what was written.
+fn count_intact_blocks(array: Array) -> Int {
+  var intact = 0
+  for block in 0..array.layout.audio_blocks() {
+    bits = array.read(array.layout.piece_of_block(block)) else continue
+    if bits != audio.block(block) { panic("a block didn't read back as it was written") }
+    intact += 1
+  }
+
+  intact
+}
+
+type World {
+  array: Array,
+  drives: Drives,
+  playout: Playout,
+  now: Duration = 0s,
+  coming_failure: Failure? = none,
+  // Disks are rebuilt one at a time, in the order that they fail.
+  waiting: Deque<Failure> = Deque(),
+}
+
+fn World.new(layout: Layout, scenario: Scenario, library_blocks: Int) -> World {
+  World {
+    array: Array(layout),
+    drives: Drives(layout.disks, scenario.timing),
+    playout: Playout(scenario.station, library_blocks, scenario.max_listed),
+  }
+}
+
+fn World.fail_disk(edit self, failure: Failure) {
+  @array.fail_disk(failure.disk)
+  @waiting.push_back(failure)
+}
+
+fn World.repair(edit self, failure: Failure, policy: Policy) -> Repair {
+  var rebuild = Rebuild(failure.disk, policy, @now)
+  loop {
+    @advance_to(rebuild.due)
+    if @array.is_rebuilt(failure.disk) { break }
+    rebuild.step(edit @array, edit @drives)
+  }
+
+  Repair {
+    disk: failure.disk,
+    failed_at: failure.at,
+    took: @now - failure.at,
+    redone: rebuild.redone,
+  }
+}
+
+// A failure at exactly `time` comes before whatever else happens then.
+fn World.advance_to(edit self, time: Duration) {
+  if @coming_failure is some(failure) and failure.at <= time {
+    @playout.run_until(failure.at, @array, edit @drives)
+    @fail_disk(failure)
+    @coming_failure = none
+  }
+
+  @playout.run_until(time, @array, edit @drives)
+  @now = time
+}

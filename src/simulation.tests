@@ -1,0 +1,100 @@
+import ./catalog
+import ./samples { FewStripes, Sample, disks_of }
+
+const base = Scenario {
+  stripes: 700,
+  timing: Timing { seek: 8ms, transfer: 6ms },
+  station: Station { streams: 8, block_time: 1s, buffer: 250ms, seed: 1 },
+  policy: Policy { batch: 64, rate: 100, checkpoint_every: 50, interruptions: 0, pause: 1s },
+  failed_disk: 0,
+  max_listed: 1_000_000,
+}
+
+const quiet_station = Station { streams: 1, block_time: 24h, buffer: 1s, seed: 1 }
+
+fn design_for(disks: Int, width: Int) -> Design {
+  catalog.find(disks, width)?.design else panic("it has a design")
+}
+
+test "the survivors share a rebuild evenly, where a group's few bear all of it" {
+  both = compare(design_for(7, 3), Scenario { ..base, station: quiet_station, failed_disk: 6 })
+  expect both.declustered.playout.reads == 0
+  expect both.declustered.extra_loads.map(load => load.reads) == [100, 100, 100, 100, 100, 100, 0]
+  expect both.conventional.extra_loads.map(load => load.reads) == [0, 0, 0, 350, 350, 0, 0]
+}
+
+test "declustering keeps the music playing through batches that stall a group" {
+  both = compare(design_for(25, 4), Scenario { ..base, stripes: 20_000 })
+  expect both.declustered.playout.late == 0
+  expect both.conventional.playout.late > 0 and both.conventional.late_without_failure == 0
+  expect both.conventional.playout.first_late.size == both.conventional.playout.late
+}
+
+test "small batches keep a group's music playing too" {
+  scenario = Scenario { ..base, stripes: 20_000, policy: Policy { ..base.policy, batch: 8 } }
+  expect compare(design_for(25, 4), scenario).conventional.playout.late == 0
+}
+
+type Few = Int where 1 <= it <= 20
+
+test "a single failure loses nothing, however often it's interrupted" (
+  sample: Sample,
+  stripes: FewStripes,
+  batch: Few,
+  checkpoint_every: Few,
+  interruptions: u8,
+  disk: u8,
+) {
+  policy = Policy { ..base.policy, batch, checkpoint_every, interruptions }
+  scenario = Scenario { ..base, stripes, policy, failed_disk: Int(disk) % sample.disks }
+  both = compare(design_for(sample.disks, sample.width), scenario)
+  for outcome in [both.declustered, both.conventional] {
+    expect outcome.lost_stripes.is_empty() and outcome.playout.missing == 0
+    expect outcome.intact_blocks == outcome.stripes * (sample.width - 1)
+  }
+}
+
+// At one piece a second, exactly `seconds` + 1 are rebuilt by half a second past that.
+test "a second failure loses the shared stripes that the rebuild hadn't reached" (
+  sample: Sample,
+  stripes: FewStripes,
+  seconds: Few,
+  other: u8,
+) {
+  layout = sample.layout(stripes)
+  second = 1 + Int(other) % (sample.disks - 1)
+  scenario = Scenario {
+    ..base,
+    station: quiet_station,
+    policy: Policy { ..base.policy, batch: 1, rate: 1 },
+    second_failure: Failure { disk: second, at: seconds * 1s + 500ms },
+  }
+
+  var expected = List<Int>(), seen = 0
+  for stripe in 0..layout.stripes() {
+    disks = disks_of(layout, stripe)
+    if disks.has(0) { seen += 1 }
+    if disks.has(0) and disks.has(second) and seen > seconds + 1 { expected.push(stripe) }
+  }
+
+  outcome = simulate_layout(layout, scenario, layout.audio_blocks())
+  expect outcome.lost_stripes == expected
+  expect outcome.repairs.map(repair => repair.disk) == [0, second]
+  expect expected.size <= outcome.audio_blocks - outcome.intact_blocks <= 2 * expected.size
+}
+
+test "a second failure during a pause also loses what the interruption threw away" {
+  // Ten pieces are rebuilt and the first eight are checkpointed, before an hour's pause.
+  policy = Policy { ..base.policy, checkpoint_every: 4, interruptions: 1, pause: 1h }
+  scenario = Scenario { ..base, policy, second_failure: Failure { disk: 1, at: 30m } }
+  outcome = simulate_layout(Layout.conventional(3, 3, 20, 0), scenario, 40)
+  expect outcome.lost_stripes == List.filled_by(12, i => 8 + i)
+  expect outcome.playout.missing > 0
+}
+
+test "a second failure after the rebuild loses nothing, and the wait for it is skipped" {
+  scenario = Scenario { ..base, second_failure: Failure { disk: 1, at: 1000h } }
+  outcome = compare(design_for(7, 3), scenario).declustered
+  expect outcome.lost_stripes.is_empty() and outcome.repairs.size == 2
+  expect outcome.repairs.all(repair => 2s < repair.took < 4s) and outcome.elapsed < 8s
+}
