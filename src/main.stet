@@ -2,21 +2,90 @@
 import cli
 import io
 import ./catalog { Found }
+import ./comparison
 import ./design { DiskCount, Width }
+import ./drives { Delay, Period, Timing }
+import ./playout { Station, StreamCount }
+import ./rebuild { InterruptionCount, Policy, Positive }
 import ./report
+import ./simulation { Failure, Scenario }
 
-// Spreads parity stripes over disks using block designs.
+// How many late reads and lost stripes a report lists without --all.
+const short_list = 5
+
+// Spreads parity stripes over disks using block designs, and shows what a rebuild does to playout.
 type Command =
-  | design(disks: DiskCount, width: Width, DesignOptions)  // construct a block design
+  | design(disks: DiskCount, width: Width, DesignOptions)      // construct a block design
+  | simulate(disks: DiskCount, width: Width, SimulateOptions)  // fail a disk, and rebuild it
 
 data DesignOptions {
   blocks: Bool,  // list the disks of each block
 }
 
+data SimulateOptions {
+  stripes: Positive = 1_000_000,         // rounded up to whole repeats of the design
+  first: u8 = 0,                         // the disk that fails, counting from 0
+  second: u8?,                           // another disk that fails
+  after: Wait?,                          // how long after the first it fails
+  interruptions: InterruptionCount = 3,  // of each rebuild, evenly spaced
+  pause: Delay = 30s,                    // how long an interruption lasts
+  checkpoint: Positive = 1_000,          // pieces rebuilt between checkpoints
+  batch: Positive = 48,                  // stripes that the rebuild asks for at once
+  rate: Positive = 100,                  // the most pieces that it rebuilds in a second
+  streams: StreamCount = 32,             // audio streams that are playing
+  block_time: Period = 6s,               // how long a block of audio plays for
+  buffer: Delay = 250ms,                 // how long before it's needed a block is asked for
+  seek: Delay = 8ms,                     // the time to reach a distant block
+  transfer: Period = 6ms,                // the time to read or write a block
+  seed: Int = 1,                         // chooses where and when each stream starts
+  all: Bool,                             // list every late read and lost stripe
+}
+  where (second is none) == (after is none), "--second and --after go together",
+    second != first, "--second is the disk that has already failed"
+
+type Wait = Duration where it >= 0s
+
 Command is cli.Cli
 DesignOptions is cli.Cli
+SimulateOptions is cli.Cli { first as "--fail DISK", second as "--second DISK" }
 
 type NoDesign { disks: DiskCount, width: Width }
+
+fn scenario_for(options: SimulateOptions, disks: DiskCount) -> Scenario {
+  if options.first >= disks {
+    fail cli.invalid("decluster", "--fail is past the last disk")
+  }
+
+  var second_failure: Failure? = none
+  if (options.second, options.after) is (some(disk), some(at)) {
+    if disk >= disks {
+      fail cli.invalid("decluster", "--second is past the last disk")
+    }
+
+    second_failure = Failure { disk, at }
+  }
+
+  Scenario {
+    stripes: options.stripes,
+    timing: Timing { seek: options.seek, transfer: options.transfer },
+    station: Station {
+      streams: options.streams,
+      block_time: options.block_time,
+      buffer: options.buffer,
+      seed: options.seed,
+    },
+    policy: Policy {
+      batch: options.batch,
+      rate: options.rate,
+      checkpoint_every: options.checkpoint,
+      interruptions: options.interruptions,
+      pause: options.pause,
+    },
+    failed_disk: options.first,
+    second_failure,
+    max_listed: if options.all { Int.max_value() } else { short_list },
+  }
+}
 
 fn find_design(disks: DiskCount, width: Width) -> Found {
   catalog.find(disks, width) else fail NoDesign { disks, width }
@@ -30,15 +99,28 @@ fn run(command: Command) -> Text {
       if options.blocks { text.add(report.design_blocks(found.design)) }
       text
     }
+    :simulate(disks, width, options) => {
+      scenario = scenario_for(options, disks)
+      found = find_design(disks, width)
+      both = simulation.compare(found.design, scenario)
+      report.design_summary(found) + comparison.report(found.design, scenario, both)
+    }
   }
+}
+
+fn suggest_sizes(size: NoDesign) -> u8 {
+  nearby = catalog.nearby(size.disks, size.width)
+  io.print_error("decluster: {report.no_design(size.disks, size.width, nearby)}")
+  1
 }
 
 fn main() -> u8 {
   command = cli.read<Command>("decluster") catch e { return cli.report(e) }
   text = run(command) catch e {
-    nearby = catalog.nearby(e.disks, e.width)
-    io.print_error("decluster: {report.no_design(e.disks, e.width, nearby)}")
-    return 1
+    return match e {
+      cli.Error(error) => cli.report(error)
+      NoDesign(size) => suggest_sizes(size)
+    }
   }
 
   io.with_stdout(add => add(text)) catch e {

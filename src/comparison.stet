@@ -1,0 +1,149 @@
+// Words a simulation's results, with the two layouts side by side.
+import unicode { Align, format_table }
+import ./design { Design }
+import ./simulation { Comparison, Outcome, Scenario }
+
+pub fn report(design: Design, scenario: Scenario, both: Comparison) -> Text {
+  sections = [
+    setup(design, scenario, both),
+    totals(both),
+    survivors(both),
+    findings("Declustered", both.declustered, scenario.max_listed),
+    findings("Conventional", both.conventional, scenario.max_listed),
+  ]
+  sections.join("\n")
+}
+
+fn setup(design: Design, scenario: Scenario, both: Comparison) -> Text {
+  shared = both.declustered.stripes / design.blocks.size * design.blocks_per_pair
+  var text = "Declustered: each pair of disks shares {shared.with_noun("stripe", "stripes")}.\n"
+  text.add("Conventional: {(design.disks / design.width).with_noun("group", "groups")}")
+  text.add(" of {design.width} disks")
+  idle = design.disks % design.width
+  text.add(if idle == 0 { ".\n" } else { ", and {idle} left idle.\n" })
+
+  text.add("Disk {scenario.failed_disk} fails")
+  if scenario.second_failure is some(second) {
+    text.add(", and disk {second.disk} fails {time_text(second.at)} later")
+  }
+
+  text.add(", with {scenario.station.streams.with_noun("stream", "streams")} playing. ")
+  text.add(
+    "A rebuild meets {scenario.policy.interruptions.with_noun("interruption", "interruptions")}.\n"
+  )
+  text
+}
+
+fn totals(both: Comparison) -> Text {
+  var rows: List<List<Text>> = [["", "declustered", "conventional"]]
+  conventional = total_rows(both.conventional)
+  for i, (label, value) in total_rows(both.declustered) {
+    rows.push([label, value, conventional[i].1])
+  }
+
+  format_table(rows, [:left, :right, :right])
+}
+
+fn total_rows(outcome: Outcome) -> List<(Text, Text)> {
+  var rows: List<(Text, Text)> = [("Stripes", outcome.stripes.with_commas())]
+  for i, repair in outcome.repairs {
+    if i > 0 {
+      is_too_soon = repair.failed_at < outcome.repairs[0].took
+      rows.push(("Disk {repair.disk} fails during that", if is_too_soon { "yes" } else { "no" }))
+    }
+
+    rows.push(("Time to rebuild disk {repair.disk}", time_text(repair.took)))
+  }
+
+  loads = surviving_disks(outcome).map(disk => outcome.extra_loads[disk])
+  busiest = loads.map(load => load.busy).max() else panic("two failures leave a disk")
+  rows.append([
+    ("Pieces rebuilt again", outcome.repairs.sum(repair => repair.redone).with_commas()),
+    ("Survivors with extra load", "{loads.count(load => load.reads > 0)} of {loads.size}"),
+    ("Busiest one's extra time", percent(busiest, outcome.elapsed)),
+    ("Audio reads", outcome.playout.reads.with_commas()),
+    ("Late audio reads", outcome.playout.late.with_commas()),
+    ("Late with no failure", outcome.late_without_failure.with_commas()),
+    ("Reads of lost audio", outcome.playout.missing.with_commas()),
+    ("Stripes lost", outcome.lost_stripes.size.with_commas()),
+    ("Blocks lost", (outcome.audio_blocks - outcome.intact_blocks).with_commas()),
+    ("Blocks read back as written", outcome.intact_blocks.with_commas()),
+  ])
+  rows
+}
+
+fn surviving_disks(outcome: Outcome) -> List<Int> {
+  List
+    .filled_by(outcome.extra_loads.size, disk => disk)
+    .filter(disk => not outcome.repairs.any(repair => repair.disk == disk))
+}
+
+fn survivors(both: Comparison) -> Text {
+  var rows: List<List<Text>> = [
+    ["", "declustered", "", "conventional", ""],
+    ["Survivor", "extra reads", "extra time", "extra reads", "extra time"],
+  ]
+  for disk in surviving_disks(both.declustered) {
+    rows.push(["{disk}"] + load_cells(both.declustered, disk) + load_cells(both.conventional, disk))
+  }
+
+  format_table(rows, List.filled(5, Align.right))
+}
+
+fn load_cells(outcome: Outcome, disk: Int) -> List<Text> {
+  if outcome.slots[disk] == 0 { return ["idle", "-"] }
+  load = outcome.extra_loads[disk]
+  [load.reads.with_commas(), percent(load.busy, outcome.elapsed)]
+}
+
+fn findings(name: Str, outcome: Outcome, max_listed: Int) -> Text {
+  var text = "{name}: {verdict(outcome)}.\n"
+  for read in outcome.playout.first_late {
+    text.add("  At {time_text(read.needed_at)}, stream {read.stream}")
+    text.add(" waits {time_text(read.late_by)}.\n")
+  }
+
+  text.add(unlisted(outcome.playout.late - outcome.playout.first_late.size))
+  listed = outcome.lost_stripes.first_items(max_listed)
+  for stripe in listed { text.add("  Stripe {stripe} is lost.\n") }
+  text.add(unlisted(outcome.lost_stripes.size - listed.size))
+  text
+}
+
+fn unlisted(count: Int) -> Text {
+  if count == 0 { "" } else { "  --all lists {count.with_commas()} more.\n" }
+}
+
+fn verdict(outcome: Outcome) -> Text {
+  var problems = List<Text>()
+  if outcome.playout.late > 0 {
+    problems.push(
+      "the music stops {outcome.playout.late.with_noun("time", "times")}, "
+        + "for up to {time_text(outcome.playout.longest_gap)}"
+    )
+  }
+
+  if not outcome.lost_stripes.is_empty() {
+    problems.push("{outcome.lost_stripes.size.with_noun("stripe is", "stripes are")} lost")
+  }
+
+  if not problems.is_empty() { return problems.join(", and ") }
+  if outcome.playout.reads == 0 { return "the rebuild ends before any audio is read" }
+  "the music keeps playing"
+}
+
+fn percent(part: Duration, whole: Duration) -> Text {
+  "{(100.0 * part.float_seconds() / whole.float_seconds()).to_fixed(1)}%"
+}
+
+fn time_text(time: Duration) -> Text {
+  if time < 1s { return "{time}" }
+  seconds = time.seconds()
+  if time < 1m { return "{seconds}.{(time.ms() % 1000).zero_pad(3)}s" }
+  minutes = seconds / 60
+  if time < 1h { return "{minutes}m{(seconds % 60).zero_pad(2)}s" }
+  "{minutes / 60}h{(minutes % 60).zero_pad(2)}m{(seconds % 60).zero_pad(2)}s"
+}
+
+expect [1us, 250ms, 1050ms, 59999ms, 61s, 3601s].map(time => time_text(time))
+  == ["0.001ms", "250ms", "1.050s", "59.999s", "1m01s", "1h00m01s"]
