@@ -13,11 +13,48 @@ type Disk {
 }
 
 pub type Array { pub readonly layout: Layout, disks: List<Disk> }
+  claim @disks.size == @layout.disks
+  claim every disk in 0..@disks.size { is_sound(@disks[disk], disk, @layout) }
+
+// Every slot that the disk would be trusted for holds what was first written there.
+spec fn is_sound(contents: Disk, disk: Int, layout: Layout) -> Bool {
+  contents.slots.size == layout.slots(disk)
+    and contents.is_hole.size == contents.slots.size
+    and 0 <= contents.checkpoint <= contents.filled <= contents.slots.size
+    and every slot in 0..contents.filled {
+      contents.is_hole[slot]
+        or contents.slots[slot] == original(layout, layout.piece_at(Place { disk, slot }))
+    }
+}
+
+// What was first written as a piece: a block of audio, or the parity of its stripe's blocks.
+pub spec fn original(layout: Layout, piece: Piece) -> u64 {
+  first_block = piece.stripe * (layout.width - 1)
+  parity = layout.parity_position(piece.stripe)
+  if piece.position == parity { return xor_of_audio(first_block, layout.width - 1) }
+  audio_at(first_block + piece.position - Int(piece.position > parity))
+}
+
+// A claim's numbers have no limit, so this has a value for those that no block has.
+spec fn audio_at(block: Int) -> u64 {
+  opaque
+  if 0 <= block <= Int.max_value() { audio.block(block) } else { 0 }
+}
+
+spec fn xor_of_audio(first_block: Int, count: Int) -> u64 {
+  if count <= 0 {
+    0
+  } else {
+    xor_of_audio(first_block, count - 1) ^ audio_at(first_block + count - 1)
+  }
+}
 
 // Fills the disks with the made-up audio and its parity.
 pub fn Array.new(take layout: Layout) -> Array {
   var disks = List<Disk>()
   for disk in 0..layout.disks {
+    invariant disks.size == disk and every done in 0..disk { is_sound(disks[done], done, layout) }
+
     size = layout.slots(disk)
     slots = List.filled_by(size, slot => written(layout, layout.piece_at(Place { disk, slot })))
     disks.push(Disk { slots, filled: size, checkpoint: size, is_hole: List.filled(size, false) })
@@ -27,9 +64,14 @@ pub fn Array.new(take layout: Layout) -> Array {
 }
 
 fn written(layout: Layout, piece: Piece) -> u64 {
+  require layout.has_piece(piece)
+  claim result == original(layout, piece)
+
   if layout.block_of_piece(piece) is some(block) { return audio.block(block) }
   var parity: u64 = 0
   for index in 0..layout.width - 1 {
+    invariant parity == xor_of_audio(piece.stripe * (layout.width - 1), index)
+
     parity ^= audio.block(piece.stripe * (layout.width - 1) + index)
   }
 
@@ -44,20 +86,65 @@ pub fn Array.holds(self, place: Place) -> Bool {
 
 // Returns none if the piece is gone, and so is another of its stripe.
 pub fn Array.read(self, piece: Piece) -> u64? {
+  require @layout.has_piece(piece)
+  claim if result is some(bits) { bits == original(@layout, piece) }
+
   place = @layout.place(piece)
   if @holds(place) { @disks[place.disk].slots[place.slot] } else { @reconstruct(piece) }
 }
 
 fn Array.reconstruct(self, piece: Piece) -> u64? {
+  require @layout.has_piece(piece)
+  claim if result is some(bits) { bits == original(@layout, piece) }
+
   var bits: u64 = 0
   for position in 0..@layout.width {
+    invariant bits == xor_of_others(@layout, piece, position)
+
     if position == piece.position { continue }
     place = @layout.place(Piece { stripe: piece.stripe, position })
     if not @holds(place) { return none }
     bits ^= @disks[place.disk].slots[place.slot]
   }
 
+  proof others_give_piece(@layout, piece, @layout.width)
   bits
+}
+
+spec fn xor_of_others(layout: Layout, piece: Piece, count: Int) -> u64 {
+  if count <= 0 { return 0 }
+  before = xor_of_others(layout, piece, count - 1)
+  if count - 1 == piece.position { return before }
+  before ^ original(layout, Piece { stripe: piece.stripe, position: count - 1 })
+}
+
+proof fn others_give_piece(layout: Layout, piece: Piece, count: Int) {
+  require layout.has_piece(piece), 0 <= count <= layout.width
+
+  spec first_block = piece.stripe * (layout.width - 1)
+  spec is_past_parity = count > layout.parity_position(piece.stripe)
+  claim xor_of_others(layout, piece, count)
+    == xor_of_audio(first_block, count - Int(is_past_parity))
+      ^ (if is_past_parity { xor_of_audio(first_block, layout.width - 1) } else { 0 })
+      ^ (if count > piece.position { original(layout, piece) } else { 0 })
+
+  if count > 0 {
+    others_give_piece(layout, piece, count - 1)
+    spec was_past = count - 1 > layout.parity_position(piece.stripe)
+    xor_in_any_order(
+      xor_of_audio(first_block, count - 1 - Int(was_past)),
+      if was_past { xor_of_audio(first_block, layout.width - 1) } else { 0 },
+      if count - 1 > piece.position { original(layout, piece) } else { 0 },
+      original(layout, Piece { stripe: piece.stripe, position: count - 1 }),
+    )
+  }
+}
+
+proof fn xor_in_any_order(a: u64, b: u64, c: u64, next: u64) {
+  claim a ^ b ^ c ^ next == (a ^ next) ^ b ^ c
+  claim a ^ b ^ c ^ next == a ^ (b ^ next) ^ c
+  claim a ^ b ^ c == (a ^ next) ^ b ^ (c ^ next)
+  claim a ^ b ^ c == a ^ (b ^ next) ^ (c ^ next)
 }
 
 // Returns the stripes that have lost more pieces than their parity can make up for.

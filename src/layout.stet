@@ -5,7 +5,7 @@
 import random
 import ./design { Block, Design, DiskCount, Width, is_disk_set }
 
-pub type StripeCount = Int where it >= 1
+pub type StripeCount = Int where 1 <= it <= 1 << 48
 
 // A stripe has a piece at each position from 0 to the width. One is parity, and the rest are audio.
 pub data Piece { stripe: Int, position: Int }
@@ -18,6 +18,62 @@ pub type Layout {
   repeats: Int,
   places: List<List<Place>>,  // of one repeat, by row and position
   pieces: List<List<Piece>>,  // of one repeat, by disk and slot
+}
+  claim @repeats >= 1 and @places.size >= 1 and @repeats * @places.size <= 1 << 49
+  claim @pieces.size == @disks and every row in @places { row.size == @width }
+  claim every column in @pieces { column.size <= @places.size }
+
+  // Each table undoes the other.
+  claim places_are_listed(@places, @pieces)
+  claim pieces_are_placed(@places, @pieces)
+
+  // A row's disks are in rising order, so they're all different.
+  claim every row in @places {
+    every i in 0..row.size {
+      every j in 0..i { row[j].disk < row[i].disk }
+    }
+  }
+
+spec fn places_are_listed(places: [List<Place>], pieces: [List<Piece>]) -> Bool {
+  every stripe in 0..places.size {
+    every position in 0..places[stripe].size {
+      lists(pieces, places[stripe][position], stripe, position)
+    }
+  }
+}
+
+spec fn lists(pieces: [List<Piece>], place: Place, stripe: Int, position: Int) -> Bool {
+  0 <= place.disk < pieces.size
+    and 0 <= place.slot < pieces[place.disk].size
+    and pieces[place.disk][place.slot].stripe == stripe
+    and pieces[place.disk][place.slot].position == position
+}
+
+spec fn pieces_are_placed(places: [List<Place>], pieces: [List<Piece>]) -> Bool {
+  every disk in 0..pieces.size {
+    every slot in 0..pieces[disk].size { is_placed(places, pieces[disk][slot], disk, slot) }
+  }
+}
+
+spec fn is_placed(places: [List<Place>], piece: Piece, disk: Int, slot: Int) -> Bool {
+  0 <= piece.stripe < places.size
+    and 0 <= piece.position < places[piece.stripe].size
+    and places[piece.stripe][piece.position].disk == disk
+    and places[piece.stripe][piece.position].slot == slot
+}
+
+pub fn Layout.has_piece(self, piece: Piece) -> Bool {
+  0 <= piece.stripe < @stripes() and 0 <= piece.position < @width
+}
+
+pub fn Layout.has_place(self, place: Place) -> Bool {
+  0 <= place.disk < @disks and 0 <= place.slot < @slots(place.disk)
+}
+
+// No stripe puts two of its pieces on one disk.
+pub proof fn pieces_are_on_different_disks(layout: Layout, a: Piece, b: Piece) {
+  require layout.has_piece(a), layout.has_piece(b), a.stripe == b.stripe, a.position != b.position
+  claim layout.place(a).disk != layout.place(b).disk
 }
 
 // Has at least `stripes` stripes. It takes whole repeats of the design to keep the pairs equal.
@@ -50,13 +106,35 @@ fn Layout.repeating(rows: [Block], disks: DiskCount, width: Width, stripes: Stri
 
   var places = List<List<Place>>(), pieces = List.filled(disks, List<Piece>())
   for stripe, row in rows {
-    var row_places = List<Place>()
-    for position, disk in row {
-      row_places.push(Place { disk, slot: pieces[disk].size })
-      pieces[disk].push(Piece { stripe, position })
+    invariant places.size == stripe and pieces.size == disks
+    invariant every done in places { done.size == width }
+    invariant every column in pieces { column.size <= stripe }
+    invariant places_are_listed(places, pieces) and pieces_are_placed(places, pieces)
+    invariant every done in places {
+      every i in 0..done.size {
+        every j in 0..i { done[j].disk < done[i].disk }
+      }
     }
 
-    places.push(row_places)
+    places.push([])
+    for position, disk in row {
+      invariant places.size == stripe + 1 and pieces.size == disks
+      invariant places[stripe].size == position and every k in 0..stripe { places[k].size == width }
+      invariant places_are_listed(places, pieces) and pieces_are_placed(places, pieces)
+      invariant every d in 0..disks {
+        pieces[d].size <= stripe + Int(position > 0 and d <= row[position - 1])
+      }
+
+      invariant every k in 0..position { places[stripe][k].disk == row[k] }
+      invariant every k in 0..stripe {
+        every i in 0..places[k].size {
+          every j in 0..i { places[k][j].disk < places[k][i].disk }
+        }
+      }
+
+      places[stripe].push(Place { disk, slot: pieces[disk].size })
+      pieces[disk].push(Piece { stripe, position })
+    }
   }
 
   Layout { disks, width, repeats: stripes.ceil_div(rows.size), places, pieces }
@@ -68,14 +146,31 @@ pub fn Layout.stripes(self) -> Int { @repeats * @places.size }
 pub fn Layout.slots(self, disk: Int) -> Int { @repeats * @pieces[disk].size }
 
 pub fn Layout.place(self, piece: Piece) -> Place {
+  require @has_piece(piece)
+  claim never panics
+  claim @has_place(result) and @piece_at(result) == piece
+
+  repeat = piece.stripe / @places.size
   first = @places[piece.stripe % @places.size][piece.position]
-  Place {
-    disk: first.disk,
-    slot: piece.stripe / @places.size * @pieces[first.disk].size + first.slot,
-  }
+  depth = @pieces[first.disk].size
+  prove 0 <= repeat < @repeats
+  prove lists(@pieces, first, piece.stripe % @places.size, piece.position)
+  proof splits_back(repeat, first.slot, depth, @repeats)
+  prove @repeats * depth <= @repeats * @places.size
+  Place { disk: first.disk, slot: repeat * depth + first.slot }
+}
+
+proof fn splits_back(repeat: Int, offset: Int, size: Int, repeats: Int) {
+  require 0 <= repeat < repeats, 0 <= offset < size
+  claim (repeat * size + offset) / size == repeat and (repeat * size + offset) % size == offset
+  claim 0 <= repeat * size + offset < repeats * size
 }
 
 pub fn Layout.piece_at(self, place: Place) -> Piece {
+  require @has_place(place)
+  claim never panics
+  claim @has_piece(result)
+
   depth = @pieces[place.disk].size
   first = @pieces[place.disk][place.slot % depth]
   Piece { stripe: place.slot / depth * @places.size + first.stripe, position: first.position }
