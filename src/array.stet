@@ -1,6 +1,6 @@
 // The disks' contents, and what failures do to them. Nothing here knows about time.
 import ./audio
-import ./layout { Layout, Piece, Place }
+import ./layout { Layout, Piece, Place, piece_at_finds_its_place, pieces_are_on_different_disks }
 
 // What a slot holds when its contents are gone, so that a read that trusted it would be noticed.
 const garbage: u64 = 0xdead_dead_dead_dead
@@ -49,11 +49,51 @@ spec fn xor_of_audio(first_block: Int, count: Int) -> u64 {
   }
 }
 
+pub spec fn Array.lacks(self, stripe: Int, position: Int) -> Bool {
+  not @holds(@layout.place(Piece { stripe, position }))
+}
+
+// Parity can make up for one piece of a stripe, and no more.
+pub spec fn Array.lacks_two(self, stripe: Int) -> Bool {
+  any a in 0..@layout.width {
+    any b in 0..a { @lacks(stripe, a) and @lacks(stripe, b) }
+  }
+}
+
+// Nothing is missing, apart from the slots of this one disk that its rebuild hasn't reached.
+pub spec fn Array.is_whole_except(self, failed: Int) -> Bool {
+  opaque
+  every disk in 0..@disks.size {
+    (disk == failed or @disks[disk].filled == @disks[disk].slots.size)
+      and every slot in 0..@disks[disk].filled { not @disks[disk].is_hole[slot] }
+  }
+}
+
+pub proof fn one_failure_loses_nothing(array: Array, failed: Int, stripe: Int) {
+  require array.is_whole_except(failed), 0 <= stripe < array.layout.stripes()
+  claim not array.lacks_two(stripe)
+
+  prove every a in 0..array.layout.width {
+    every b in 0..a { not (array.lacks(stripe, a) and array.lacks(stripe, b)) }
+  } by {
+    pieces_are_on_different_disks(
+      array.layout,
+      Piece { stripe, position: a },
+      Piece { stripe, position: b },
+    )
+  }
+}
+
 // Fills the disks with the made-up audio and its parity.
 pub fn Array.new(take layout: Layout) -> Array {
+  claim result.layout == old layout and every disk: Int { result.is_whole_except(disk) }
+
   var disks = List<Disk>()
   for disk in 0..layout.disks {
     invariant disks.size == disk and every done in 0..disk { is_sound(disks[done], done, layout) }
+    invariant every done in disks {
+      done.filled == done.slots.size and every is_hole in done.is_hole { not is_hole }
+    }
 
     size = layout.slots(disk)
     slots = List.filled_by(size, slot => written(layout, layout.piece_at(Place { disk, slot })))
@@ -88,6 +128,7 @@ pub fn Array.holds(self, place: Place) -> Bool {
 pub fn Array.read(self, piece: Piece) -> u64? {
   require @layout.has_piece(piece)
   claim if result is some(bits) { bits == original(@layout, piece) }
+  claim (result is none) == (@lacks(piece.stripe, piece.position) and @lacks_two(piece.stripe))
 
   place = @layout.place(piece)
   if @holds(place) { @disks[place.disk].slots[place.slot] } else { @reconstruct(piece) }
@@ -96,10 +137,15 @@ pub fn Array.read(self, piece: Piece) -> u64? {
 fn Array.reconstruct(self, piece: Piece) -> u64? {
   require @layout.has_piece(piece)
   claim if result is some(bits) { bits == original(@layout, piece) }
+  claim (result is none)
+    == any other in 0..@layout.width { other != piece.position and @lacks(piece.stripe, other) }
 
   var bits: u64 = 0
   for position in 0..@layout.width {
     invariant bits == xor_of_others(@layout, piece, position)
+    invariant every other in 0..position {
+      other == piece.position or not @lacks(piece.stripe, other)
+    }
 
     if position == piece.position { continue }
     place = @layout.place(Piece { stripe: piece.stripe, position })
@@ -149,8 +195,22 @@ proof fn xor_in_any_order(a: u64, b: u64, c: u64, next: u64) {
 
 // Returns the stripes that have lost more pieces than their parity can make up for.
 pub fn Array.lost_stripes(self) -> List<Int> {
+  claim every stripe in result { 0 <= stripe < @layout.stripes() and @lacks_two(stripe) }
+  claim every stripe in 0..@layout.stripes() {
+    if @lacks_two(stripe) { result.has(stripe) }
+  }
+
+  claim every i in 1..result.size { result[i - 1] < result[i] }
+
   var lost = List<Int>()
   for stripe in 0..@layout.stripes() {
+    invariant every listed in lost { 0 <= listed < stripe and @lacks_two(listed) }
+    invariant every done in 0..stripe {
+      if @lacks_two(done) { lost.has(done) }
+    }
+
+    invariant every i in 1..lost.size { lost[i - 1] < lost[i] }
+
     if @is_lost(stripe) { lost.push(stripe) }
   }
 
@@ -158,16 +218,27 @@ pub fn Array.lost_stripes(self) -> List<Int> {
 }
 
 pub fn Array.is_lost(self, stripe: Int) -> Bool {
-  var missing = 0
+  require 0 <= stripe < @layout.stripes()
+  claim result == @lacks_two(stripe)
+
+  var missing: Int? = none
   for position in 0..@layout.width {
-    if not @holds(@layout.place(Piece { stripe, position })) { missing += 1 }
+    invariant every done in 0..position { @lacks(stripe, done) == (missing == done) }
+    invariant if missing is some(found) { 0 <= found < position and @lacks(stripe, found) }
+
+    if @holds(@layout.place(Piece { stripe, position })) { continue }
+    if missing is not none { return true }
+    missing = position
   }
 
-  missing >= 2
+  false
 }
 
 // The disk dies, and a blank spare takes its place.
 pub fn Array.fail_disk(edit self, disk: Int) {
+  claim @layout == old @layout
+  claim if (old self).is_whole_except(disk) { @is_whole_except(disk) }
+
   // A piece that's only in another spare's cache may have just become the last copy, so flush it.
   for edit other in @disks { other.checkpoint = other.filled }
 
@@ -188,20 +259,33 @@ pub fn Array.slots_since_checkpoint(self, disk: Int) -> Int {
 // Rebuilds the next slot from the rest of its stripe, or leaves a hole if the stripe is lost.
 pub fn Array.rebuild_slot(edit self, disk: Int) {
   require @filled(disk) < @layout.slots(disk)
+  claim @layout == old @layout
+  claim if (old self).is_whole_except(disk) { @is_whole_except(disk) }
 
   slot = @filled(disk)
-  bits = @reconstruct(@layout.piece_at(Place { disk, slot }))
+  piece = @layout.piece_at(Place { disk, slot })
+  proof if @is_whole_except(disk) { one_failure_loses_nothing(self, disk, piece.stripe) }
+  proof piece_at_finds_its_place(@layout, Place { disk, slot })
+  bits = @reconstruct(piece)
   edit spare = @disks[disk]
   spare.slots[slot] = bits else garbage
   spare.is_hole[slot] = bits is none
   spare.filled += 1
 }
 
-pub fn Array.checkpoint(edit self, disk: Int) { @disks[disk].checkpoint = @disks[disk].filled }
+pub fn Array.checkpoint(edit self, disk: Int) {
+  claim @layout == old @layout
+  claim if (old self).is_whole_except(disk) { @is_whole_except(disk) }
+
+  @disks[disk].checkpoint = @disks[disk].filled
+}
 
 // What was written since the checkpoint was only in the spare's cache, so it's gone, and the
 // rebuild has to resume from there.
 pub fn Array.interrupt(edit self, disk: Int) {
+  claim @layout == old @layout
+  claim if (old self).is_whole_except(disk) { @is_whole_except(disk) }
+
   edit spare = @disks[disk]
   spare.slots[spare.checkpoint..spare.filled].fill(garbage)
   spare.filled = spare.checkpoint

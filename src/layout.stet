@@ -166,6 +166,16 @@ proof fn splits_back(repeat: Int, offset: Int, size: Int, repeats: Int) {
   claim 0 <= repeat * size + offset < repeats * size
 }
 
+pub proof fn piece_at_finds_its_place(layout: Layout, place: Place) {
+  require layout.has_place(place)
+  claim layout.place(layout.piece_at(place)) == place
+
+  spec depth = layout.pieces[place.disk].size
+  spec first = layout.pieces[place.disk][place.slot % depth]
+  prove is_placed(layout.places, first, place.disk, place.slot % depth)
+  splits_back(place.slot / depth, first.stripe, layout.places.size, layout.repeats)
+}
+
 pub fn Layout.piece_at(self, place: Place) -> Piece {
   require @has_place(place)
   claim never panics
@@ -185,6 +195,9 @@ pub fn Layout.parity_position(self, stripe: Int) -> Int {
 pub fn Layout.audio_blocks(self) -> Int { @stripes() * (@width - 1) }
 
 pub fn Layout.piece_of_block(self, block: Int) -> Piece {
+  require 0 <= block < @audio_blocks()
+  claim @has_piece(result) and @block_of_piece(result) == block
+
   stripe = block / (@width - 1)
   index = block % (@width - 1)
   Piece { stripe, position: if index < @parity_position(stripe) { index } else { index + 1 } }

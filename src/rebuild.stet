@@ -34,6 +34,8 @@ pub fn Rebuild.new(disk: Int, policy: Policy, now: Duration) -> Rebuild {
 // Once the array says that the disk is rebuilt, `due` is when the last flush ends.
 pub fn Rebuild.step(edit self, edit array: Array, edit drives: Drives) {
   require not array.is_rebuilt(@disk)
+  claim @disk == old @disk and array.layout == (old array).layout
+  claim if (old array).is_whole_except(@disk) { array.is_whole_except(@disk) }
 
   if @is_interruption_due(array) {
     @interrupt(edit array)

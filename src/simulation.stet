@@ -1,5 +1,5 @@
 // Runs the playout and the rebuilds together, from the first failure until no disk is missing.
-import ./array { Array }
+import ./array { Array, one_failure_loses_nothing }
 import ./audio
 import ./design { Design }
 import ./drives { Drives, ExtraLoad, Timing }
@@ -41,7 +41,15 @@ pub data Outcome {
 
 pub data Comparison { declustered: Outcome, conventional: Outcome }
 
+pub spec fn loses_nothing(outcome: Outcome) -> Bool {
+  outcome.lost_stripes.is_empty() and outcome.intact_blocks == outcome.audio_blocks
+}
+
 pub fn compare(design: Design, scenario: Scenario) -> Comparison {
+  claim if scenario.second_failure is none {
+    loses_nothing(result.declustered) and loses_nothing(result.conventional)
+  }
+
   declustered = Layout.declustered(design, scenario.stripes)
   conventional =
     Layout.conventional(design.disks, design.width, declustered.stripes(), scenario.failed_disk)
@@ -56,11 +64,21 @@ pub fn compare(design: Design, scenario: Scenario) -> Comparison {
 }
 
 fn simulate_layout(layout: Layout, scenario: Scenario, library_blocks: Int) -> Outcome {
+  claim if scenario.second_failure is none { loses_nothing(result) }
+
   var world = World(layout, scenario, library_blocks)
   world.fail_disk(Failure { disk: scenario.failed_disk, at: 0s })
   world.coming_failure = scenario.second_failure
   var repairs = List<Repair>()
   loop {
+    invariant world.array.layout == layout
+    invariant if scenario.second_failure is none {
+      world.coming_failure is none
+        and world.array.is_whole_except(scenario.failed_disk)
+        and world.waiting.size <= 1
+        and (world.waiting.is_empty() or world.waiting[0].disk == scenario.failed_disk)
+    }
+
     // If the second failure is still to come, the healthy time until then is skipped.
     if world.waiting.is_empty() and world.coming_failure.take() is some(failure) {
       world.fail_disk(Failure { disk: failure.disk, at: world.now })
@@ -68,6 +86,19 @@ fn simulate_layout(layout: Layout, scenario: Scenario, library_blocks: Int) -> O
 
     failure = world.waiting.pop_front() else break
     repairs.push(world.repair(failure, scenario.policy))
+  }
+
+  prove every stripe in 0..layout.stripes() {
+    if scenario.second_failure is none { not world.array.lacks_two(stripe) }
+  } by {
+    if scenario.second_failure is none {
+      one_failure_loses_nothing(world.array, scenario.failed_disk, stripe)
+    }
+  }
+
+  lost_stripes = world.array.lost_stripes()
+  prove if lost_stripes.size > 0 {
+    0 <= lost_stripes[0] < layout.stripes() and world.array.lacks_two(lost_stripes[0])
   }
 
   Outcome {
@@ -78,7 +109,7 @@ fn simulate_layout(layout: Layout, scenario: Scenario, library_blocks: Int) -> O
     extra_loads: world.drives.extra_loads(),
     playout: world.playout.tally,
     late_without_failure: late_without_failure(layout, scenario, library_blocks, world.now),
-    lost_stripes: world.array.lost_stripes(),
+    lost_stripes,
     audio_blocks: layout.audio_blocks(),
     intact_blocks: count_intact_blocks(world.array),
   }
@@ -97,8 +128,13 @@ fn late_without_failure(
 
 // Reads every block back, and compares it with what was written.
 fn count_intact_blocks(array: Array) -> Int {
+  spec is_none_lost = every stripe in 0..array.layout.stripes() { not array.lacks_two(stripe) }
+  claim if is_none_lost { result == array.layout.audio_blocks() }
+
   var intact = 0
   for block in 0..array.layout.audio_blocks() {
+    invariant if is_none_lost { intact == block }
+
     bits = array.read(array.layout.piece_of_block(block)) else continue
     if bits != audio.block(block) { panic("a block didn't read back as it was written") }
     intact += 1
@@ -118,6 +154,9 @@ type World {
 }
 
 fn World.new(layout: Layout, scenario: Scenario, library_blocks: Int) -> World {
+  claim result.array.layout == layout and result.waiting.is_empty()
+  claim result.array.is_whole_except(scenario.failed_disk)
+
   World {
     array: Array(layout),
     drives: Drives(layout.disks, scenario.timing),
@@ -126,13 +165,27 @@ fn World.new(layout: Layout, scenario: Scenario, library_blocks: Int) -> World {
 }
 
 fn World.fail_disk(edit self, failure: Failure) {
+  claim @array.layout == old @array.layout
+  claim if (old @array).is_whole_except(failure.disk) { @array.is_whole_except(failure.disk) }
+  claim @waiting.size == old @waiting.size + 1 and @waiting[@waiting.size - 1] == failure
+
   @array.fail_disk(failure.disk)
   @waiting.push_back(failure)
 }
 
 fn World.repair(edit self, failure: Failure, policy: Policy) -> Repair {
+  claim @array.layout == old @array.layout
+  claim if old @coming_failure is none and (old @array).is_whole_except(failure.disk) {
+    @coming_failure is none and @array.is_whole_except(failure.disk) and @waiting == old @waiting
+  }
+
   var rebuild = Rebuild(failure.disk, policy, @now)
   loop {
+    invariant @array.layout == old @array.layout and rebuild.disk == failure.disk
+    invariant if old @coming_failure is none and (old @array).is_whole_except(failure.disk) {
+      @coming_failure is none and @array.is_whole_except(failure.disk) and @waiting == old @waiting
+    }
+
     @advance_to(rebuild.due)
     if @array.is_rebuilt(failure.disk) { break }
     rebuild.step(edit @array, edit @drives)
