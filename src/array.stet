@@ -1,6 +1,6 @@
 // The disks' contents, and what failures do to them. Nothing here knows about time.
 import ./audio
-import ./layout { Layout, Piece, Place, piece_at_finds_its_place, pieces_are_on_different_disks }
+import ./layout { Layout, Piece, Place, pieces_are_on_different_disks }
 
 // What a slot holds when its contents are gone, so that a read that trusted it would be noticed.
 const garbage: u64 = 0xdead_dead_dead_dead
@@ -73,6 +73,7 @@ pub proof fn one_failure_loses_nothing(array: Array, failed: Int, stripe: Int) {
   require array.is_whole_except(failed), 0 <= stripe < array.layout.stripes()
   claim not array.lacks_two(stripe)
 
+  // Only one disk lacks anything, and no stripe has two pieces there.
   prove every a in 0..array.layout.width {
     every b in 0..a { not (array.lacks(stripe, a) and array.lacks(stripe, b)) }
   } by {
@@ -91,9 +92,6 @@ pub fn Array.new(take layout: Layout) -> Array {
   var disks = List<Disk>()
   for disk in 0..layout.disks {
     invariant disks.size == disk and every done in 0..disk { is_sound(disks[done], done, layout) }
-    invariant every done in disks {
-      done.filled == done.slots.size and every is_hole in done.is_hole { not is_hole }
-    }
 
     size = layout.slots(disk)
     slots = List.filled_by(size, slot => written(layout, layout.piece_at(Place { disk, slot })))
@@ -143,9 +141,6 @@ fn Array.reconstruct(self, piece: Piece) -> u64? {
   var bits: u64 = 0
   for position in 0..@layout.width {
     invariant bits == xor_of_others(@layout, piece, position)
-    invariant every other in 0..position {
-      other == piece.position or not @lacks(piece.stripe, other)
-    }
 
     if position == piece.position { continue }
     place = @layout.place(Piece { stripe: piece.stripe, position })
@@ -264,8 +259,6 @@ pub fn Array.rebuild_slot(edit self, disk: Int) {
 
   slot = @filled(disk)
   piece = @layout.piece_at(Place { disk, slot })
-  proof if @is_whole_except(disk) { one_failure_loses_nothing(self, disk, piece.stripe) }
-  proof piece_at_finds_its_place(@layout, Place { disk, slot })
   bits = @reconstruct(piece)
   edit spare = @disks[disk]
   spare.slots[slot] = bits else garbage

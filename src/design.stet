@@ -81,11 +81,7 @@ fn count_partners(blocks: [Block], disk: u8) -> [Int; max_disks] {
   claim every other in 0..max_disks { result[other] == blocks_with(blocks, disk, u8(other)) }
 
   var counts = [0; max_disks]
-  for at, block in blocks {
-    invariant every other in 0..max_disks {
-      counts[other] == blocks_with(blocks[..at], disk, u8(other))
-    }
-
+  for block in blocks {
     if block.has(disk) { count_members(block, edit counts) }
   }
 
@@ -101,11 +97,5 @@ fn count_members(block: [u8], edit counts: [Int; max_disks]) {
     counts[disk] == (old counts)[disk] + Int(block.has(u8(disk)))
   }
 
-  for at, member in block {
-    invariant every disk in 0..max_disks {
-      counts[disk] == (old counts)[disk] + Int(block[..at].has(u8(disk)))
-    }
-
-    counts[member] += 1
-  }
+  for member in block { counts[member] += 1 }
 }

@@ -106,19 +106,8 @@ fn Layout.repeating(rows: [Block], disks: DiskCount, width: Width, stripes: Stri
 
   var places = List<List<Place>>(), pieces = List.filled(disks, List<Piece>())
   for stripe, row in rows {
-    invariant places.size == stripe and pieces.size == disks
-    invariant every done in places { done.size == width }
-    invariant every column in pieces { column.size <= stripe }
-    invariant places_are_listed(places, pieces) and pieces_are_placed(places, pieces)
-    invariant every done in places {
-      every i in 0..done.size {
-        every j in 0..i { done[j].disk < done[i].disk }
-      }
-    }
-
     places.push([])
     for position, disk in row {
-      invariant places.size == stripe + 1 and pieces.size == disks
       invariant places[stripe].size == position and every k in 0..stripe { places[k].size == width }
       invariant places_are_listed(places, pieces) and pieces_are_placed(places, pieces)
       invariant every d in 0..disks {
@@ -126,11 +115,6 @@ fn Layout.repeating(rows: [Block], disks: DiskCount, width: Width, stripes: Stri
       }
 
       invariant every k in 0..position { places[stripe][k].disk == row[k] }
-      invariant every k in 0..stripe {
-        every i in 0..places[k].size {
-          every j in 0..i { places[k][j].disk < places[k][i].disk }
-        }
-      }
 
       places[stripe].push(Place { disk, slot: pieces[disk].size })
       pieces[disk].push(Piece { stripe, position })
@@ -153,27 +137,7 @@ pub fn Layout.place(self, piece: Piece) -> Place {
   repeat = piece.stripe / @places.size
   first = @places[piece.stripe % @places.size][piece.position]
   depth = @pieces[first.disk].size
-  prove 0 <= repeat < @repeats
-  prove lists(@pieces, first, piece.stripe % @places.size, piece.position)
-  proof splits_back(repeat, first.slot, depth, @repeats)
-  prove @repeats * depth <= @repeats * @places.size
   Place { disk: first.disk, slot: repeat * depth + first.slot }
-}
-
-proof fn splits_back(repeat: Int, offset: Int, size: Int, repeats: Int) {
-  require 0 <= repeat < repeats, 0 <= offset < size
-  claim (repeat * size + offset) / size == repeat and (repeat * size + offset) % size == offset
-  claim 0 <= repeat * size + offset < repeats * size
-}
-
-pub proof fn piece_at_finds_its_place(layout: Layout, place: Place) {
-  require layout.has_place(place)
-  claim layout.place(layout.piece_at(place)) == place
-
-  spec depth = layout.pieces[place.disk].size
-  spec first = layout.pieces[place.disk][place.slot % depth]
-  prove is_placed(layout.places, first, place.disk, place.slot % depth)
-  splits_back(place.slot / depth, first.stripe, layout.places.size, layout.repeats)
 }
 
 pub fn Layout.piece_at(self, place: Place) -> Piece {

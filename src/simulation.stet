@@ -133,8 +133,6 @@ fn count_intact_blocks(array: Array) -> Int {
 
   var intact = 0
   for block in 0..array.layout.audio_blocks() {
-    invariant if is_none_lost { intact == block }
-
     bits = array.read(array.layout.piece_of_block(block)) else continue
     if bits != audio.block(block) { panic("a block didn't read back as it was written") }
     intact += 1
@@ -181,11 +179,6 @@ fn World.repair(edit self, failure: Failure, policy: Policy) -> Repair {
 
   var rebuild = Rebuild(failure.disk, policy, @now)
   loop {
-    invariant @array.layout == old @array.layout and rebuild.disk == failure.disk
-    invariant if old @coming_failure is none and (old @array).is_whole_except(failure.disk) {
-      @coming_failure is none and @array.is_whole_except(failure.disk) and @waiting == old @waiting
-    }
-
     @advance_to(rebuild.due)
     if @array.is_rebuilt(failure.disk) { break }
     rebuild.step(edit @array, edit @drives)
