@@ -35,6 +35,12 @@ pub spec fn original(layout: Layout, piece: Piece) -> u64 {
   audio_at(first_block + piece.position - Int(piece.position > parity))
 }
 
+// With the claim on `read`, this says that a block reads back as that block's audio.
+pub proof fn original_is_the_audio(layout: Layout, block: Int) {
+  require 0 <= block < layout.audio_blocks()
+  claim if layout.piece_of_block(block) returns piece { original(layout, piece) == audio_at(block) }
+}
+
 // A claim's numbers have no limit, so this has a value for those that no block has.
 spec fn audio_at(block: Int) -> u64 {
   opaque
