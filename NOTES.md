@@ -17,3 +17,22 @@
    A read never returns the wrong audio.
 5. Every late audio read is counted, and both layouts face the same playout and the same failures.
 6. A size that's suggested can really be built.
+
+## Other rules
+- There are 3 to 256 disks, numbered from 0, since a disk's number is one byte. `simulate --help`
+  gives the other ranges.
+- A size has no design if the width isn't below the disk count, or if no family gives one whose
+  blocks name at most 4,194,304 disks in all. One may still exist in theory.
+- A suggestion changes only the disk count or only the width. The nearest two are given, with ties.
+- The same command line always gives the same report.
+- Each layout rounds the stripes up to whole repeats of its pattern, so the groups may have a few
+  more than the design. Those few are rebuilt, but not played.
+- Parity rotates among a stripe's disks. It's exactly even only if the number of repeats is a
+  multiple of the width.
+- Interruptions are spaced evenly by a rebuild's progress, and each rebuild meets all of them.
+- A second failure takes a checkpoint at once. The second disk is rebuilt after the first, and its
+  rebuild time includes that wait. If it fails after the first rebuild, the time between is skipped.
+- A piece counts as rebuilt once all of its reads have arrived and the pieces before it are written.
+  An audio read that was asked for before its disk failed is still served.
+- A lost stripe's blocks on surviving disks can still be played. Its others play as silence, and
+  count as reads of lost audio and not as late ones.
