@@ -80,6 +80,82 @@ test "a simulation is reported for both layouts" with scenarios {
   with_tool(() => { expect run_command(arguments) == CommandResult { stdout } })
 }
 
+test "a report with late reads and lost stripes has each figure in its own row" with scenarios {
+  arguments = "simulate 6 3 --stripes 300 --second 2 --after 1s --interruptions 2 --pause 100ms "
+    + "--checkpoint 20 --streams 20 --block-time 500ms --buffer 20ms"
+  stdout = """
+    Design for 6 disks and width 3: a difference family.
+    It has 10 blocks. Each disk is in 5, and each pair of disks in 2.
+    Declustered: each pair of disks shares 60 stripes.
+    Conventional: 2 groups of 3 disks.
+    Disk 0 fails, and disk 2 fails 1.000s later, with 20 streams playing. A rebuild meets 2 interruptions.
+
+                                 declustered  conventional
+    Stripes                              300           300
+    Time to rebuild disk 0            2.530s        2.416s
+    Disk 2 fails during that             yes           yes
+    Time to rebuild disk 2            3.972s        3.824s
+    Pieces rebuilt again                  35            35
+    Survivors with extra load         4 of 4        1 of 4
+    Busiest one's extra time           44.9%         26.8%
+    Audio reads                          195           190
+    Late audio reads                      58            16
+    Late with no failure                   5             1
+    Reads of lost audio                   14            33
+    Stripes lost                          42           105
+    Blocks lost                           56           140
+    Blocks read back as written          544           460
+
+              declustered              conventional
+    Survivor  extra reads  extra time   extra reads  extra time
+           1          209       43.2%           201       26.8%
+           3          145       38.0%             0        0.0%
+           4          146       38.2%             0        0.0%
+           5          215       44.9%             0        0.0%
+
+    Declustered: the music stops 58 times, for up to 232.014ms, and 42 stripes are lost.
+      At 51.887ms, stream 9 waits 202.113ms.
+      At 91.786ms, stream 2 waits 162.214ms.
+      At 125.97ms, stream 12 waits 80.03ms.
+      At 137.913ms, stream 17 waits 130.087ms.
+      At 194.883ms, stream 11 waits 87.117ms.
+      --all lists 53 more.
+      Stripe 96 is lost.
+      Stripe 97 is lost.
+      Stripe 106 is lost.
+      Stripe 107 is lost.
+      Stripe 116 is lost.
+      --all lists 37 more.
+
+    Conventional: the music stops 16 times, for up to 271.391ms, and 105 stripes are lost.
+      At 137.913ms, stream 17 waits 164.087ms.
+      At 215.664ms, stream 1 waits 100.336ms.
+      At 217.467ms, stream 16 waits 112.533ms.
+      At 265.679ms, stream 8 waits 64.321ms.
+      At 268.236ms, stream 10 waits 75.764ms.
+      --all lists 11 more.
+      Stripe 90 is lost.
+      Stripe 92 is lost.
+      Stripe 94 is lost.
+      Stripe 96 is lost.
+      Stripe 98 is lost.
+      --all lists 100 more.
+
+    """
+  with_tool(() => { expect run_command(arguments) == CommandResult { stdout } })
+}
+
+test "--all lists every late read" with scenarios {
+  // With no buffer, every read is late.
+  arguments = "simulate 7 3 --stripes 70 --interruptions 0 --block-time 100ms --buffer 0s --all"
+  with_tool(() => {
+    lines = run_command(arguments).stdout.lines().map(line => "{line}")
+    row = lines.first_where(line => line.starts_with("Audio reads")) else panic("it has the row")
+    reads = row.words().filter_map(word => word.to_int()).sum()
+    expect reads > 2 * short_list and lines.count(line => line.contains(" waits ")) == reads
+  })
+}
+
 test "--all lists every lost stripe, and a short list says how many it leaves out" with scenarios {
   // The two disks share a seventh of the design's stripes, and a group that has half of the others.
   arguments = "simulate 7 3 --stripes 70 --second 1 --after 0s"
@@ -121,5 +197,37 @@ test "options that make no sense exit with 2, and say why" with scenarios {
       result = run_command("simulate 7 3 {options}")
       expect result.exit_code == 2 and result.stdout == "" and result.stderr.contains(message)
     }
+  })
+}
+
+fn scenario_of(arguments: Str) -> Scenario {
+  words = "simulate 7 3 {arguments}"
+  command = cli.parse<Command>("decluster", words.words().list())
+  :simulate(disks, _, options) = command else panic("it's a simulation")
+  scenario_for(options, disks)
+}
+
+test "every option reaches the simulation" {
+  arguments = "--stripes 11 --fail 6 --second 5 --after 12s --interruptions 13 --pause 14s "
+    + "--checkpoint 15 --batch 16 --rate 17 --streams 18 --block-time 19s --buffer 20ms "
+    + "--seek 21ms --transfer 22ms --seed 23 --all"
+  expect scenario_of(arguments) == Scenario {
+    stripes: 11,
+    timing: Timing { seek: 21ms, transfer: 22ms },
+    station: Station { streams: 18, block_time: 19s, buffer: 20ms, seed: 23 },
+    policy: Policy { batch: 16, rate: 17, checkpoint_every: 15, interruptions: 13, pause: 14s },
+    failed_disk: 6,
+    second_failure: Failure { disk: 5, at: 12s },
+    max_listed: Int.max_value(),
+  }
+}
+
+test "a seed always gives the same report, and another seed gives another" with scenarios {
+  arguments = "simulate 7 3 --stripes 700 --interruptions 0"
+  with_tool(() => {
+    report = run_command("{arguments} --seed 2")
+    other = run_command("{arguments} --seed=-2")
+    expect report.exit_code == 0 and run_command("{arguments} --seed 2") == report
+    expect other.exit_code == 0 and other.stdout != report.stdout
   })
 }
