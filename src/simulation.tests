@@ -1,4 +1,5 @@
 import ./catalog
+import ./plain { Figures }
 import ./samples { FewStripes, Sample, disks_of }
 
 const base = Scenario {
@@ -97,4 +98,109 @@ test "a second failure after the rebuild loses nothing, and the wait for it is s
   outcome = compare(design_for(7, 3), scenario).declustered
   expect outcome.lost_stripes.is_empty() and outcome.repairs.size == 2
   expect outcome.repairs.all(repair => 2s < repair.took < 4s) and outcome.elapsed < 8s
+}
+
+fn figures_of(outcome: Outcome) -> Figures {
+  Figures {
+    repairs: outcome.repairs,
+    elapsed: outcome.elapsed,
+    extra_loads: outcome.extra_loads,
+    playout: outcome.playout,
+    late_without_failure: outcome.late_without_failure,
+    lost_stripes: outcome.lost_stripes,
+    intact_blocks: outcome.intact_blocks,
+  }
+}
+
+// The plain version plays one library on both layouts, and gives them one scenario.
+fn compare_with_plain(design: Design, scenario: Scenario) -> Comparison {
+  stripes = scenario.stripes.round_up(design.blocks.size)
+  library_blocks = stripes * (design.width - 1)
+  declustered = Layout.declustered(design, stripes)
+  groups = Layout.conventional(design.disks, design.width, stripes, scenario.failed_disk)
+
+  both = compare(design, scenario)
+  expect figures_of(both.declustered) == plain.figures(declustered, scenario, library_blocks)
+  expect figures_of(both.conventional) == plain.figures(groups, scenario, library_blocks)
+  both
+}
+
+type Tiny = Int where 0 <= it <= 5
+
+// Times are a few microseconds, so that many things happen at the same instant.
+test "every figure is that of a plain version" (
+  sample: Sample,
+  stripes: FewStripes,
+  timing: (Tiny, Tiny),
+  station: (Tiny, Few, Few, Int),
+  policy: (Tiny, Few, Tiny, Tiny, Few),
+  first: u8,
+  second: (u8, u8)?,
+  max_listed: Few,
+) {
+  failed_disk = Int(first) % sample.disks
+  scenario = Scenario {
+    stripes,
+    timing: Timing { seek: timing.0 * 1us, transfer: (timing.1 + 1) * 1us },
+    station: Station {
+      streams: station.0 + 1,
+      block_time: station.1 * 1us,
+      buffer: (station.2 - 1) * 1us,
+      seed: station.3,
+    },
+    policy: Policy {
+      batch: policy.0 + 1,
+      rate: policy.1 * 70_000,
+      checkpoint_every: policy.2 + 1,
+      interruptions: policy.3,
+      pause: (policy.4 - 1) * 1us,
+    },
+    failed_disk,
+    second_failure: second.map(((further, micros)) => Failure {
+      disk: (failed_disk + 1 + Int(further) % (sample.disks - 1)) % sample.disks,
+      at: Int(micros) * 1us,
+    }),
+    max_listed,
+  }
+
+  _ = compare_with_plain(design_for(sample.disks, sample.width), scenario)
+}
+
+const busy = Scenario {
+  stripes: 7,
+  timing: Timing { seek: 3us, transfer: 2us },
+  station: Station { streams: 5, block_time: 9us, buffer: 6us, seed: 1 },
+  policy: Policy { batch: 2, rate: 100_000, checkpoint_every: 2, interruptions: 2, pause: 40us },
+  failed_disk: 0,
+  max_listed: 1_000,
+}
+
+test "the groups play the design's library, even when they round up to more stripes" {
+  both = compare_with_plain(design_for(7, 3), busy)
+  expect both.declustered.stripes == 7 and both.conventional.stripes == 8
+}
+
+test "with no buffer, every read would be late with no failure too" {
+  // One stream asks every 1.006 s, so it reads 100 or 101 times during a pause of 100.6 s.
+  scenario = Scenario {
+    ..base,
+    stripes: 7,
+    timing: Timing { seek: 0s, transfer: 6ms },
+    station: Station { streams: 1, block_time: 1s, buffer: 0s, seed: 1 },
+    policy: Policy { ..base.policy, interruptions: 1, pause: 100600ms },
+  }
+
+  both = compare(design_for(7, 3), scenario)
+  for outcome in [both.declustered, both.conventional] {
+    expect 100 <= outcome.late_without_failure <= 101
+  }
+}
+
+test "a second failure at any instant gives the plain version's figures" {
+  design = design_for(7, 3)
+  timing = Timing { ..busy.timing, seek: each(0us, 3us) }
+  for micros in 0..160 {
+    second_failure = Failure { disk: 1, at: micros * 1us }
+    _ = compare_with_plain(design, Scenario { ..busy, timing, second_failure })
+  }
 }
