@@ -133,6 +133,7 @@ fn verdict(outcome: Outcome) -> Text {
 }
 
 fn percent(part: Duration, whole: Duration) -> Text {
+  if whole == 0s { return "0.0%" }  // There was nothing left to rebuild from.
   "{(100.0 * part.float_seconds() / whole.float_seconds()).to_fixed(1)}%"
 }
 

@@ -180,6 +180,19 @@ test "the report says whether the second failure came too soon" with scenarios {
   })
 }
 
+fn expect_row(report: Str, row: Str) {
+  expect report.lines().map(line => line.words().list().join(" ")).has(row)
+}
+
+// The group loses every stripe at once, and with free seeks its rebuilds take no time.
+const instant_loss = "simulate 3 2 --stripes 3 --second 1 --after 0s --seek 0s --interruptions 0"
+
+test "a run that takes no time has no extra time" with scenarios {
+  with_tool(
+    () => expect_row(run_command(instant_loss).stdout, "Busiest one's extra time 50.0% 0.0%")
+  )
+}
+
 test "options that make no sense exit with 2, and say why" with scenarios {
   cases = [
     ("--fail 7", "--fail is past the last disk"),
