@@ -48,7 +48,7 @@ fn total_rows(outcome: Outcome) -> List<(Text, Text)> {
   var rows: List<(Text, Text)> = [("Stripes", outcome.stripes.with_commas())]
   for i, repair in outcome.repairs {
     if i > 0 {
-      is_too_soon = repair.failed_at < outcome.repairs[0].took
+      is_too_soon = outcome.rebuilt_in_time is not none
       rows.push(("Disk {repair.disk} fails during that", if is_too_soon { "yes" } else { "no" }))
     }
 

@@ -193,6 +193,14 @@ test "a run that takes no time has no extra time" with scenarios {
   )
 }
 
+test "a second failure in a rebuild's last instant comes during it" with scenarios {
+  with_tool(() => {
+    report = run_command(instant_loss).stdout
+    expect_row(report, "Stripes lost 1 3")
+    expect_row(report, "Disk 1 fails during that yes yes")
+  })
+}
+
 test "options that make no sense exit with 2, and say why" with scenarios {
   cases = [
     ("--fail 7", "--fail is past the last disk"),

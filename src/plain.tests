@@ -10,6 +10,7 @@ import ./simulation { Repair, Scenario }
 
 pub data Figures {
   repairs: List<Repair> = [],
+  rebuilt_in_time: Int? = none,
   elapsed: Duration = 0s,
   extra_loads: List<ExtraLoad>,
   playout: Tally = Tally {},
@@ -35,6 +36,7 @@ type Model {
   disks: List<Disk>,
   streams: List<Stream>,
   now: Duration = 0s,
+  done: Int = 0,            // slots of the disk that's being rebuilt
   unsaved: List<Int> = [],  // the stripes that were rebuilt since the last checkpoint
   figures: Figures,
 }
@@ -100,7 +102,11 @@ fn Model.can_read(self, block: Int) -> Bool {
 // Within one microsecond, a failure comes first, then the rebuild, and then the streams in order.
 fn Model.wait_until(edit self, time: Duration) {
   loop {
-    if @scenario.second_failure is some(second) and second.at == @now { @fail_once(second.disk) }
+    if @scenario.second_failure is some(second) and second.at == @now {
+      if @disks[second.disk].failed_at is none { @figures.rebuilt_in_time = @done }
+      @fail_once(second.disk)
+    }
+
     if @now >= time { break }
     for stream in 0..@streams.size {
       while @streams[stream].ask_at == @now { @play(stream) }
@@ -145,20 +151,21 @@ fn Model.rebuild(edit self, disk: Int) {
   stripes = copy @disks[disk].stripes
   var stops =
     numbers(policy.interruptions).map(i => stripes.size * (i + 1) / (policy.interruptions + 1))
-  var done = 0, redone = 0, throttled_until = @now
+  var redone = 0, throttled_until = @now
+  @done = 0
   @wait_until(@now)
-  while done < stripes.size {
-    if stops.first() == done {
+  while @done < stripes.size {
+    if stops.first() == @done {
       stops.remove(0)
       @disks[disk].gone.extend(@unsaved)
       redone += @unsaved.size
-      done -= @unsaved.size
+      @done -= @unsaved.size
       @unsaved.clear()
       @wait_until(max(@now + policy.pause, throttled_until))
       continue
     }
 
-    batch = stripes[done..].first_items(policy.batch)
+    batch = stripes[@done..].first_items(policy.batch)
     throttled_until = @now + (batch.size * 1_000_000).ceil_div(policy.rate) * 1us
     var arrivals = List<Duration>()
     for stripe in batch {
@@ -167,15 +174,15 @@ fn Model.rebuild(edit self, disk: Int) {
 
     for i, stripe in batch {
       @wait_until(arrivals[i])
-      if stops.first() == done { break }
+      if stops.first() == @done { break }
 
       if not @is_lost(stripe) {
         @disks[disk].gone.swap_remove(stripe)
         throttled_until = max(throttled_until, @access(disk, stripe, is_extra: false))
       }
 
-      done += 1
-      if done == stripes.size {
+      @done += 1
+      if @done == stripes.size {
         @unsaved.clear()
         @wait_until(@work(disk, @scenario.timing.seek))
         break

@@ -30,6 +30,8 @@ pub data Outcome {
   stripes: Int,
   slots: List<Int>,  // of each disk
   repairs: List<Repair>,
+  // If a second disk failed during the first one's rebuild, how many slots that had rebuilt.
+  rebuilt_in_time: Int?,
   elapsed: Duration,
   extra_loads: List<ExtraLoad>,
   playout: Tally,
@@ -67,25 +69,16 @@ fn simulate_layout(layout: Layout, scenario: Scenario, library_blocks: Int) -> O
   claim if scenario.second_failure is none { loses_nothing(result) }
 
   var world = World(layout, scenario, library_blocks)
-  world.fail_disk(Failure { disk: scenario.failed_disk, at: 0s })
+  world.array.fail_disk(scenario.failed_disk)
   world.coming_failure = scenario.second_failure
   var repairs = List<Repair>()
-  loop {
-    invariant world.array.layout == layout
-    invariant if scenario.second_failure is none {
-      world.coming_failure is none
-        and world.array.is_whole_except(scenario.failed_disk)
-        and world.waiting.size <= 1
-        and (world.waiting.is_empty() or world.waiting[0].disk == scenario.failed_disk)
-    }
+  repairs.push(world.repair(Failure { disk: scenario.failed_disk, at: 0s }, scenario.policy))
 
+  // Disks are rebuilt one at a time, in the order that they fail.
+  if scenario.second_failure is some(second) {
     // If the second failure is still to come, the healthy time until then is skipped.
-    if world.waiting.is_empty() and world.coming_failure.take() is some(failure) {
-      world.fail_disk(Failure { disk: failure.disk, at: world.now })
-    }
-
-    failure = world.waiting.pop_front() else break
-    repairs.push(world.repair(failure, scenario.policy))
+    if world.coming_failure.take() is not none { world.array.fail_disk(second.disk) }
+    repairs.push(world.repair(Failure { ..second, at: min(second.at, world.now) }, scenario.policy))
   }
 
   prove every stripe in 0..layout.stripes() {
@@ -105,6 +98,7 @@ fn simulate_layout(layout: Layout, scenario: Scenario, library_blocks: Int) -> O
     stripes: layout.stripes(),
     slots: List.filled_by(layout.disks, disk => layout.slots(disk)),
     repairs,
+    rebuilt_in_time: world.rebuilt_in_time,
     elapsed: max(world.now, world.drives.idle_at()),
     extra_loads: world.drives.extra_loads(),
     playout: world.playout.tally,
@@ -147,12 +141,11 @@ type World {
   playout: Playout,
   now: Duration = 0s,
   coming_failure: Failure? = none,
-  // Disks are rebuilt one at a time, in the order that they fail.
-  waiting: Deque<Failure> = Deque(),
+  rebuilt_in_time: Int? = none,
 }
 
 fn World.new(layout: Layout, scenario: Scenario, library_blocks: Int) -> World {
-  claim result.array.layout == layout and result.waiting.is_empty()
+  claim result.array.layout == layout
   claim result.array.is_whole_except(scenario.failed_disk)
 
   World {
@@ -162,23 +155,22 @@ fn World.new(layout: Layout, scenario: Scenario, library_blocks: Int) -> World {
   }
 }
 
-fn World.fail_disk(edit self, failure: Failure) {
-  claim @array.layout == old @array.layout
-  claim if (old @array).is_whole_except(failure.disk) { @array.is_whole_except(failure.disk) }
-  claim @waiting.size == old @waiting.size + 1 and @waiting[@waiting.size - 1] == failure
-
-  @array.fail_disk(failure.disk)
-  @waiting.push_back(failure)
-}
-
 fn World.repair(edit self, failure: Failure, policy: Policy) -> Repair {
   claim @array.layout == old @array.layout
   claim if old @coming_failure is none and (old @array).is_whole_except(failure.disk) {
-    @coming_failure is none and @array.is_whole_except(failure.disk) and @waiting == old @waiting
+    @coming_failure is none and @array.is_whole_except(failure.disk)
   }
 
   var rebuild = Rebuild(failure.disk, policy, @now)
   loop {
+    // A failure comes before whatever else happens at the same time.
+    if @coming_failure is some(second) and second.at <= rebuild.due {
+      @advance_to(second.at)
+      @rebuilt_in_time = @array.filled(failure.disk)
+      @array.fail_disk(second.disk)
+      @coming_failure = none
+    }
+
     @advance_to(rebuild.due)
     if @array.is_rebuilt(failure.disk) { break }
     rebuild.step(edit @array, edit @drives)
@@ -192,14 +184,7 @@ fn World.repair(edit self, failure: Failure, policy: Policy) -> Repair {
   }
 }
 
-// A failure at exactly `time` comes before whatever else happens then.
 fn World.advance_to(edit self, time: Duration) {
-  if @coming_failure is some(failure) and failure.at <= time {
-    @playout.run_until(failure.at, @array, edit @drives)
-    @fail_disk(failure)
-    @coming_failure = none
-  }
-
   @playout.run_until(time, @array, edit @drives)
   @now = time
 }

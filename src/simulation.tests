@@ -103,6 +103,7 @@ test "a second failure after the rebuild loses nothing, and the wait for it is s
 fn figures_of(outcome: Outcome) -> Figures {
   Figures {
     repairs: outcome.repairs,
+    rebuilt_in_time: outcome.rebuilt_in_time,
     elapsed: outcome.elapsed,
     extra_loads: outcome.extra_loads,
     playout: outcome.playout,
@@ -199,8 +200,13 @@ test "with no buffer, every read would be late with no failure too" {
 test "a second failure at any instant gives the plain version's figures" {
   design = design_for(7, 3)
   timing = Timing { ..busy.timing, seek: each(0us, 3us) }
-  for micros in 0..160 {
+  last = 200  // This is after both rebuilds.
+  for micros in 0..=last {
     second_failure = Failure { disk: 1, at: micros * 1us }
-    _ = compare_with_plain(design, Scenario { ..busy, timing, second_failure })
+    both = compare_with_plain(design, Scenario { ..busy, timing, second_failure })
+    for outcome in [both.declustered, both.conventional] {
+      expect outcome.lost_stripes.is_empty() or outcome.rebuilt_in_time is not none
+      if micros == last { expect outcome.rebuilt_in_time is none }
+    }
   }
 }
