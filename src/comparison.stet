@@ -15,7 +15,7 @@ pub fn report(design: Design, scenario: Scenario, both: Comparison) -> Text {
 }
 
 fn setup(design: Design, scenario: Scenario, both: Comparison) -> Text {
-  shared = both.declustered.stripes / design.blocks.size * design.blocks_per_pair
+  shared = both.declustered.layout.shared_stripes(0, 1)
   var text = "Declustered: each pair of disks shares {shared.with_noun("stripe", "stripes")}.\n"
   text.add("Conventional: {(design.disks / design.width).with_noun("group", "groups")}")
   text.add(" of {design.width} disks")
@@ -45,7 +45,7 @@ fn totals(both: Comparison) -> Text {
 }
 
 fn total_rows(outcome: Outcome) -> List<(Text, Text)> {
-  var rows: List<(Text, Text)> = [("Stripes", outcome.stripes.with_commas())]
+  var rows: List<(Text, Text)> = [("Stripes", outcome.layout.stripes().with_commas())]
   for i, repair in outcome.repairs {
     if i > 0 {
       is_too_soon = outcome.rebuilt_in_time is not none
@@ -66,7 +66,7 @@ fn total_rows(outcome: Outcome) -> List<(Text, Text)> {
     ("Late with no failure", outcome.late_without_failure.with_commas()),
     ("Reads of lost audio", outcome.playout.missing.with_commas()),
     ("Stripes lost", outcome.lost_stripes.size.with_commas()),
-    ("Blocks lost", (outcome.audio_blocks - outcome.intact_blocks).with_commas()),
+    ("Blocks lost", (outcome.layout.audio_blocks() - outcome.intact_blocks).with_commas()),
     ("Blocks read back as written", outcome.intact_blocks.with_commas()),
   ])
   rows
@@ -91,7 +91,7 @@ fn survivors(both: Comparison) -> Text {
 }
 
 fn load_cells(outcome: Outcome, disk: Int) -> List<Text> {
-  if outcome.slots[disk] == 0 { return ["idle", "-"] }
+  if outcome.layout.slots(disk) == 0 { return ["idle", "-"] }
   load = outcome.extra_loads[disk]
   [load.reads.with_commas(), percent(load.busy, outcome.elapsed)]
 }

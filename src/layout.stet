@@ -2,8 +2,10 @@
 //
 // A layout is a pattern of rows, which is repeated down the disks. Each row is one stripe's disks.
 // Only one repeat is tabulated, so the tables don't grow with the disks.
+part proofs/layout
+
 import random
-import ./design { Block, Design, DiskCount, Width, is_disk_set }
+import ./design { Block, Design, DiskCount, Width, blocks_with, is_disk_set }
 
 pub type StripeCount = Int where 1 <= it <= 1 << 48
 
@@ -76,12 +78,46 @@ pub proof fn pieces_are_on_different_disks(layout: Layout, a: Piece, b: Piece) {
   claim layout.place(a).disk != layout.place(b).disk
 }
 
+pub spec fn Layout.spans(self, stripe: Int, disk: Int) -> Bool {
+  0 <= stripe < @stripes()
+    and any position in 0..@width { @place(Piece { stripe, position }).disk == disk }
+}
+
+// This goes by `place`, stripe by stripe, as the simulation's reads and writes do.
+pub spec fn Layout.stripes_with(self, a: Int, b: Int) -> Int {
+  opaque
+  range_list(0, @stripes()).count(stripe => @spans(stripe, a) and @spans(stripe, b))
+}
+
+pub spec fn Layout.each_pair_shares(self, stripes: Int) -> Bool {
+  every a in 0..@disks {
+    every b in 0..@disks { a == b or @stripes_with(a, b) == stripes }
+  }
+}
+
 // Has at least `stripes` stripes. It takes whole repeats of the design to keep the pairs equal.
 pub fn Layout.declustered(design: Design, stripes: StripeCount) -> Layout {
+  spec repeats = stripes.ceil_div(design.blocks.size)
+  claim result.disks == design.disks and result.width == design.width
+  claim result.stripes() == repeats * design.blocks.size
+  claim result.each_pair_shares(repeats * design.blocks_per_pair)
+
   // A design lists similar blocks together. Shuffled, a short stretch of work reaches many disks.
   var rows = copy design.blocks, rng = random.new(0)
   rng.shuffle(edit rows)
-  Layout.repeating(rows, design.disks, design.width, stripes)
+  layout = Layout.repeating(rows, design.disks, design.width, stripes)
+  prove every a in 0..design.disks {
+    every b in 0..design.disks {
+      layout.stripes_with(a, b) == repeats * blocks_with(design.blocks, u8(a), u8(b))
+    }
+  } by {
+    permutation_filter(rows, design.blocks, row => row.has(u8(a)) and row.has(u8(b)))
+    prove blocks_with(rows, u8(a), u8(b)) == blocks_with(design.blocks, u8(a), u8(b))
+    rows_share_as_blocks_do(layout.places, rows, u8(a), u8(b))
+    repeats_share_alike(layout, a, b, layout.repeats)
+  }
+
+  layout
 }
 
 // Splits the disks into separate parity groups. Any that are left over stay idle, but never
@@ -103,6 +139,11 @@ pub fn Layout.conventional(
 fn Layout.repeating(rows: [Block], disks: DiskCount, width: Width, stripes: StripeCount) -> Layout {
   require rows.size > 0
   proved require every row in rows { is_disk_set(row, disks, width) }
+  claim result.disks == disks and result.width == width
+  claim result.repeats == stripes.ceil_div(rows.size) and result.places.size == rows.size
+  claim every i in 0..rows.size {
+    every j in 0..width { result.places[i][j].disk == rows[i][j] }
+  }
 
   var places = List<List<Place>>(), pieces = List.filled(disks, List<Piece>())
   for stripe, row in rows {
@@ -128,6 +169,14 @@ pub fn Layout.stripes(self) -> Int { @repeats * @places.size }
 
 // Returns how many pieces the disk holds.
 pub fn Layout.slots(self, disk: Int) -> Int { @repeats * @pieces[disk].size }
+
+pub fn Layout.shared_stripes(self, a: Int, b: Int) -> Int {
+  claim result == @stripes_with(a, b)
+
+  proof repeats_share_alike(self, a, b, @repeats)
+  @repeats
+    * @places.count(row => row.any(place => place.disk == a) and row.any(place => place.disk == b))
+}
 
 pub fn Layout.place(self, piece: Piece) -> Place {
   require @has_piece(piece)

@@ -14,6 +14,7 @@ test "every pair of disks shares equally many stripes" (sample: Sample, stripes:
   for a in 0..layout.disks {
     for b in 0..a {
       shared = rows.count(row => row.has(a) and row.has(b))
+      expect layout.shared_stripes(a, b) == shared
       expect shared * pairs == rows.size * layout.width * (layout.width - 1)
     }
   }

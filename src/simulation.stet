@@ -27,8 +27,7 @@ pub data Repair {
 }
 
 pub data Outcome {
-  stripes: Int,
-  slots: List<Int>,  // of each disk
+  layout: Layout,
   repairs: List<Repair>,
   // If a second disk failed during the first one's rebuild, how many slots that had rebuilt.
   rebuilt_in_time: Int?,
@@ -37,17 +36,25 @@ pub data Outcome {
   playout: Tally,
   late_without_failure: Int,  // in the same playout, for the same time
   lost_stripes: List<Int>,
-  audio_blocks: Int,
   intact_blocks: Int,
 }
 
 pub data Comparison { declustered: Outcome, conventional: Outcome }
 
 pub spec fn loses_nothing(outcome: Outcome) -> Bool {
-  outcome.lost_stripes.is_empty() and outcome.intact_blocks == outcome.audio_blocks
+  outcome.lost_stripes.is_empty() and outcome.intact_blocks == outcome.layout.audio_blocks()
 }
 
 pub fn compare(design: Design, scenario: Scenario) -> Comparison {
+  // Every pair of disks shares equally many stripes.
+  spec repeats = scenario.stripes.ceil_div(design.blocks.size)
+  claim result.declustered.layout.each_pair_shares(repeats * design.blocks_per_pair)
+  claim every outcome in [result.declustered, result.conventional] {
+    outcome.layout.disks == design.disks
+      and outcome.layout.width == design.width
+      and outcome.layout.stripes() >= scenario.stripes
+  }
+
   claim if scenario.second_failure is none {
     loses_nothing(result.declustered) and loses_nothing(result.conventional)
   }
@@ -65,7 +72,8 @@ pub fn compare(design: Design, scenario: Scenario) -> Comparison {
   }
 }
 
-fn simulate_layout(layout: Layout, scenario: Scenario, library_blocks: Int) -> Outcome {
+fn simulate_layout(take layout: Layout, scenario: Scenario, library_blocks: Int) -> Outcome {
+  claim result.layout == old layout
   claim if scenario.second_failure is none { loses_nothing(result) }
 
   var world = World(layout, scenario, library_blocks)
@@ -95,8 +103,6 @@ fn simulate_layout(layout: Layout, scenario: Scenario, library_blocks: Int) -> O
   }
 
   Outcome {
-    stripes: layout.stripes(),
-    slots: List.filled_by(layout.disks, disk => layout.slots(disk)),
     repairs,
     rebuilt_in_time: world.rebuilt_in_time,
     elapsed: max(world.now, world.drives.idle_at()),
@@ -104,8 +110,8 @@ fn simulate_layout(layout: Layout, scenario: Scenario, library_blocks: Int) -> O
     playout: world.playout.tally,
     late_without_failure: late_without_failure(layout, scenario, library_blocks, world.now),
     lost_stripes,
-    audio_blocks: layout.audio_blocks(),
     intact_blocks: count_intact_blocks(world.array),
+    layout,
   }
 }
 

@@ -51,7 +51,7 @@ test "a single failure loses nothing, however often it's interrupted" (
   both = compare(design_for(sample.disks, sample.width), scenario)
   for outcome in [both.declustered, both.conventional] {
     expect outcome.lost_stripes.is_empty() and outcome.playout.missing == 0
-    expect outcome.intact_blocks == outcome.stripes * (sample.width - 1)
+    expect outcome.intact_blocks == outcome.layout.stripes() * (sample.width - 1)
   }
 }
 
@@ -81,7 +81,7 @@ test "a second failure loses the shared stripes that the rebuild hadn't reached"
   outcome = simulate_layout(layout, scenario, layout.audio_blocks())
   expect outcome.lost_stripes == expected
   expect outcome.repairs.map(repair => repair.disk) == [0, second]
-  expect expected.size <= outcome.audio_blocks - outcome.intact_blocks <= 2 * expected.size
+  expect expected.size <= layout.audio_blocks() - outcome.intact_blocks <= 2 * expected.size
 }
 
 test "a second failure during a pause also loses what the interruption threw away" {
@@ -178,7 +178,7 @@ const busy = Scenario {
 
 test "the groups play the design's library, even when they round up to more stripes" {
   both = compare_with_plain(design_for(7, 3), busy)
-  expect both.declustered.stripes == 7 and both.conventional.stripes == 8
+  expect both.declustered.layout.stripes() == 7 and both.conventional.layout.stripes() == 8
 }
 
 test "with no buffer, every read would be late with no failure too" {

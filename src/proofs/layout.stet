@@ -1,0 +1,68 @@
+// Carries a count of shared disks from a design's blocks to a layout's rows, and on to its stripes.
+part of layout
+
+spec fn has_disk(row: [Place], disk: Int) -> Bool {
+  any place in row { place.disk == disk }
+}
+
+spec fn rows_with(places: [List<Place>], a: Int, b: Int) -> Int {
+  places.count(row => has_disk(row, a) and has_disk(row, b))
+}
+
+proof fn rows_share_as_blocks_do(places: [List<Place>], blocks: [Block], a: u8, b: u8) {
+  require places.size == blocks.size
+  require every i in 0..blocks.size {
+    places[i].size == blocks[i].size
+      and every j in 0..blocks[i].size { places[i][j].disk == blocks[i][j] }
+  }
+
+  claim rows_with(places, a, b) == blocks_with(blocks, a, b)
+
+  if blocks.size > 0 {
+    spec last = blocks.size - 1
+    rows_share_as_blocks_do(places[..last], blocks[..last], a, b)
+    prove has_disk(places[last], a) == blocks[last].has(a)
+    prove has_disk(places[last], b) == blocks[last].has(b)
+  }
+}
+
+spec fn shared_before(layout: Layout, a: Int, b: Int, end: Int) -> Int {
+  range_list(0, end).count(stripe => layout.spans(stripe, a) and layout.spans(stripe, b))
+}
+
+proof fn repeats_share_alike(layout: Layout, a: Int, b: Int, repeats: Int) {
+  require 0 <= repeats <= layout.repeats
+  claim shared_before(layout, a, b, repeats * layout.places.size)
+    == repeats * rows_with(layout.places, a, b)
+
+  if repeats > 0 {
+    repeats_share_alike(layout, a, b, repeats - 1)
+    repeat_shares_as_rows_do(layout, a, b, repeats - 1, layout.places.size)
+  }
+}
+
+proof fn repeat_shares_as_rows_do(layout: Layout, a: Int, b: Int, repeat: Int, rows: Int) {
+  require 0 <= repeat < layout.repeats, 0 <= rows <= layout.places.size
+
+  spec start = repeat * layout.places.size
+  claim shared_before(layout, a, b, start + rows)
+    == shared_before(layout, a, b, start) + rows_with(layout.places[..rows], a, b)
+
+  if rows > 0 {
+    repeat_shares_as_rows_do(layout, a, b, repeat, rows - 1)
+    stripe_spans_its_row(layout, repeat, rows - 1, a)
+    stripe_spans_its_row(layout, repeat, rows - 1, b)
+  }
+}
+
+proof fn stripe_spans_its_row(layout: Layout, repeat: Int, row: Int, disk: Int) {
+  require 0 <= repeat < layout.repeats, 0 <= row < layout.places.size
+
+  spec stripe = repeat * layout.places.size + row
+  claim layout.spans(stripe, disk) == has_disk(layout.places[row], disk)
+
+  prove 0 <= stripe < layout.stripes() and stripe % layout.places.size == row
+  prove every position in 0..layout.width {
+    layout.place(Piece { stripe, position }).disk == layout.places[row][position].disk
+  }
+}
