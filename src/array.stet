@@ -70,9 +70,35 @@ pub spec fn Array.lacks_two(self, stripe: Int) -> Bool {
 pub spec fn Array.is_whole_except(self, failed: Int) -> Bool {
   opaque
   every disk in 0..@disks.size {
-    (disk == failed or @disks[disk].filled == @disks[disk].slots.size)
+    (disk == failed or @disks[disk].checkpoint == @disks[disk].slots.size)
       and every slot in 0..@disks[disk].filled { not @disks[disk].is_hole[slot] }
   }
+}
+
+// What's really in a piece's slot, whatever the marks say and with no help from parity.
+pub spec fn Array.bits_on_disk(self, piece: Piece) -> u64 {
+  place = @layout.place(piece)
+  @disks[place.disk].slots[place.slot]
+}
+
+// Whether the piece is on its disk as it was first written, where no interruption can destroy it.
+pub spec fn Array.is_safe(self, piece: Piece) -> Bool {
+  place = @layout.place(piece)
+  @bits_on_disk(piece) == original(@layout, piece)
+    and @holds(place)
+    and place.slot < @disks[place.disk].checkpoint
+}
+
+pub spec fn Array.is_whole(self) -> Bool {
+  opaque
+  every stripe in 0..@layout.stripes() {
+    every position in 0..@layout.width { @is_safe(Piece { stripe, position }) }
+  }
+}
+
+pub proof fn one_rebuild_makes_it_whole(array: Array, failed: Int) {
+  require 0 <= failed < array.layout.disks, array.is_whole_except(failed), array.is_rebuilt(failed)
+  claim array.is_whole()
 }
 
 pub proof fn one_failure_loses_nothing(array: Array, failed: Int, stripe: Int) {

@@ -1,5 +1,5 @@
 // Runs the playout and the rebuilds together, from the first failure until no disk is missing.
-import ./array { Array, one_failure_loses_nothing }
+import ./array { Array, one_failure_loses_nothing, one_rebuild_makes_it_whole }
 import ./audio
 import ./design { Design }
 import ./drives { Drives, ExtraLoad, Timing }
@@ -37,12 +37,16 @@ pub data Outcome {
   late_without_failure: Int,  // in the same playout, for the same time
   lost_stripes: List<Int>,
   intact_blocks: Int,
+  array: ProofOnly<Array>,  // as the simulation left it
 }
 
 pub data Comparison { declustered: Outcome, conventional: Outcome }
 
 pub spec fn loses_nothing(outcome: Outcome) -> Bool {
-  outcome.lost_stripes.is_empty() and outcome.intact_blocks == outcome.layout.audio_blocks()
+  outcome.lost_stripes.is_empty()
+    and outcome.intact_blocks == outcome.layout.audio_blocks()
+    and outcome.array.layout == outcome.layout
+    and outcome.array.is_whole()
 }
 
 pub fn compare(design: Design, scenario: Scenario) -> Comparison {
@@ -97,6 +101,10 @@ fn simulate_layout(take layout: Layout, scenario: Scenario, library_blocks: Int)
     }
   }
 
+  prove if scenario.second_failure is none { world.array.is_whole() } by {
+    one_rebuild_makes_it_whole(world.array, scenario.failed_disk)
+  }
+
   lost_stripes = world.array.lost_stripes()
   prove if lost_stripes.size > 0 {
     0 <= lost_stripes[0] < layout.stripes() and world.array.lacks_two(lost_stripes[0])
@@ -111,6 +119,7 @@ fn simulate_layout(take layout: Layout, scenario: Scenario, library_blocks: Int)
     late_without_failure: late_without_failure(layout, scenario, library_blocks, world.now),
     lost_stripes,
     intact_blocks: count_intact_blocks(world.array),
+    array: proof_only(world.array),
     layout,
   }
 }
@@ -162,7 +171,7 @@ fn World.new(layout: Layout, scenario: Scenario, library_blocks: Int) -> World {
 }
 
 fn World.repair(edit self, failure: Failure, policy: Policy) -> Repair {
-  claim @array.layout == old @array.layout
+  claim @array.layout == old @array.layout and @array.is_rebuilt(failure.disk)
   claim if old @coming_failure is none and (old @array).is_whole_except(failure.disk) {
     @coming_failure is none and @array.is_whole_except(failure.disk)
   }
