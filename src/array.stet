@@ -1,4 +1,6 @@
 // The disks' contents, and what failures do to them. Nothing here knows about time.
+part proofs/array
+
 import ./audio
 import ./layout { Layout, Piece, Place, pieces_are_on_different_disks }
 
@@ -15,8 +17,10 @@ type Disk {
 pub type Array { pub readonly layout: Layout, disks: List<Disk> }
   claim @disks.size == @layout.disks
   claim every disk in 0..@disks.size { is_sound(@disks[disk], disk, @layout) }
+  claim every stripe in 0..@layout.stripes() { is_settled(@disks, @layout, stripe) }
 
-// Every slot that the disk would be trusted for holds what was first written there.
+// The marks match the bits. Every slot that the disk would be trusted for holds what was first
+// written there, and every other has really been wiped.
 spec fn is_sound(contents: Disk, disk: Int, layout: Layout) -> Bool {
   contents.slots.size == layout.slots(disk)
     and contents.is_hole.size == contents.slots.size
@@ -25,6 +29,38 @@ spec fn is_sound(contents: Disk, disk: Int, layout: Layout) -> Bool {
       contents.is_hole[slot]
         or contents.slots[slot] == original(layout, layout.piece_at(Place { disk, slot }))
     }
+    and every slot in 0..contents.slots.size {
+      if slot >= contents.filled or contents.is_hole[slot] { contents.slots[slot] == garbage }
+    }
+}
+
+type PieceState = blank | hole | cached | flushed
+
+spec fn state_of(disks: [Disk], layout: Layout, stripe: Int, position: Int) -> PieceState {
+  opaque
+  if not (0 <= stripe < layout.stripes() and 0 <= position < layout.width) { return :blank }
+  place = layout.place(Piece { stripe, position })
+  disk = disks.get(place.disk) else return :blank
+  if place.slot >= disk.filled { return :blank }
+  if disk.is_hole.get(place.slot) == true { return :hole }
+  if place.slot >= disk.checkpoint { :cached } else { :flushed }
+}
+
+// Whether the stripe is lost doesn't depend on how its rebuild goes. A rebuild has only given up on
+// a piece if another is missing too, and an interruption can only take one that it can get back.
+spec fn is_settled(disks: [Disk], layout: Layout, stripe: Int) -> Bool {
+  opaque
+  every position in 0..layout.width {
+    match state_of(disks, layout, stripe, position) {
+      :hole => any other in 0..layout.width {
+        other != position and state_of(disks, layout, stripe, other) is :blank | :hole
+      }
+      :cached => every other in 0..layout.width {
+        other == position or state_of(disks, layout, stripe, other) is :flushed
+      }
+      else => true
+    }
+  }
 }
 
 // What was first written as a piece: a block of audio, or the parity of its stripe's blocks.
@@ -66,6 +102,20 @@ pub spec fn Array.lacks_two(self, stripe: Int) -> Bool {
   }
 }
 
+// The piece can't be read, from its own disk or from the rest of its stripe.
+pub spec fn Array.is_gone(self, stripe: Int, position: Int) -> Bool {
+  @lacks(stripe, position) and @lacks_two(stripe)
+}
+
+pub spec fn Array.has_same_losses(self, other: Array) -> Bool {
+  opaque
+  @layout == other.layout and every stripe in 0..@layout.stripes() {
+    every position in 0..@layout.width {
+      @is_gone(stripe, position) == other.is_gone(stripe, position)
+    }
+  }
+}
+
 // Nothing is missing, apart from the slots of this one disk that its rebuild hasn't reached.
 pub spec fn Array.is_whole_except(self, failed: Int) -> Bool {
   opaque
@@ -79,6 +129,18 @@ pub spec fn Array.is_whole_except(self, failed: Int) -> Bool {
 pub spec fn Array.bits_on_disk(self, piece: Piece) -> u64 {
   place = @layout.place(piece)
   @disks[place.disk].slots[place.slot]
+}
+
+pub spec fn Array.is_wiped(self, piece: Piece) -> Bool { @bits_on_disk(piece) == garbage }
+
+// No good piece is marked as missing, and no wiped one is trusted.
+pub proof fn marks_match_the_bits(array: Array, piece: Piece) {
+  require array.layout.has_piece(piece)
+  claim if array.lacks(piece.stripe, piece.position) {
+    array.is_wiped(piece)
+  } else {
+    array.bits_on_disk(piece) == original(array.layout, piece)
+  }
 }
 
 // Whether the piece is on its disk as it was first written, where no interruption can destroy it.
@@ -266,12 +328,33 @@ pub fn Array.fail_disk(edit self, disk: Int) {
   claim @layout == old @layout
   claim if (old self).is_whole_except(disk) { @is_whole_except(disk) }
 
+  // It takes that disk's pieces, and no others.
+  claim every stripe in 0..@layout.stripes() {
+    every position in 0..@layout.width {
+      @lacks(stripe, position)
+        == ((old self).lacks(stripe, position)
+          or @layout.place(Piece { stripe, position }).disk == disk)
+    }
+  }
+
+  spec before = @disks
+
   // A piece that's only in another spare's cache may have just become the last copy, so flush it.
   for edit other in @disks { other.checkpoint = other.filled }
 
   @disks[disk].slots.fill(garbage)
   @disks[disk].filled = 0
   @disks[disk].checkpoint = 0
+  prove every stripe in 0..@layout.stripes() { is_settled(@disks, @layout, stripe) } by {
+    prove every position in 0..@layout.width {
+      is_failure(
+        state_of(before, @layout, stripe, position),
+        state_of(@disks, @layout, stripe, position),
+      )
+    }
+
+    failure_leaves_it_settled(before, @disks, @layout, stripe)
+  }
 }
 
 // Returns the slot that the disk's rebuild has reached.
@@ -288,7 +371,9 @@ pub fn Array.rebuild_slot(edit self, disk: Int) {
   require @filled(disk) < @layout.slots(disk)
   claim @layout == old @layout
   claim if (old self).is_whole_except(disk) { @is_whole_except(disk) }
+  claim @has_same_losses(old self)
 
+  spec before = @disks
   slot = @filled(disk)
   piece = @layout.piece_at(Place { disk, slot })
   bits = @reconstruct(piece)
@@ -296,13 +381,39 @@ pub fn Array.rebuild_slot(edit self, disk: Int) {
   spare.slots[slot] = bits else garbage
   spare.is_hole[slot] = bits is none
   spare.filled += 1
+  prove every stripe in 0..@layout.stripes() { stays_settled(before, @disks, @layout, stripe) } by {
+    prove every position in 0..@layout.width {
+      state_of(@disks, @layout, stripe, position)
+        == if piece == (Piece { stripe, position }) {
+          if bits is none { PieceState.hole } else { PieceState.cached }
+        } else {
+          state_of(before, @layout, stripe, position)
+        }
+    }
+
+    if stripe == piece.stripe {
+      rebuilding_loses_nothing(before, @disks, @layout, stripe, piece.position)
+    } else {
+      cache_is_not_needed(before, @disks, @layout, stripe)
+    }
+  }
+
+  proof losses_are_the_same(old self, self)
 }
 
 pub fn Array.checkpoint(edit self, disk: Int) {
   claim @layout == old @layout
   claim if (old self).is_whole_except(disk) { @is_whole_except(disk) }
+  claim @has_same_losses(old self)
 
   @disks[disk].checkpoint = @disks[disk].filled
+  prove every stripe in 0..@layout.stripes() {
+    stays_settled(old @disks, @disks, @layout, stripe)
+  } by {
+    cache_is_not_needed(old @disks, @disks, @layout, stripe)
+  }
+
+  proof losses_are_the_same(old self, self)
 }
 
 // What was written since the checkpoint was only in the spare's cache, so it's gone, and the
@@ -310,8 +421,16 @@ pub fn Array.checkpoint(edit self, disk: Int) {
 pub fn Array.interrupt(edit self, disk: Int) {
   claim @layout == old @layout
   claim if (old self).is_whole_except(disk) { @is_whole_except(disk) }
+  claim @has_same_losses(old self)
 
   edit spare = @disks[disk]
   spare.slots[spare.checkpoint..spare.filled].fill(garbage)
   spare.filled = spare.checkpoint
+  prove every stripe in 0..@layout.stripes() {
+    stays_settled(old @disks, @disks, @layout, stripe)
+  } by {
+    cache_is_not_needed(old @disks, @disks, @layout, stripe)
+  }
+
+  proof losses_are_the_same(old self, self)
 }
