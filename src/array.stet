@@ -116,6 +116,78 @@ pub spec fn Array.has_same_losses(self, other: Array) -> Bool {
   }
 }
 
+// A failure takes its own disk's pieces, and no others.
+pub spec fn Array.lacks_just_one_more(self, failed: Int, before: Array) -> Bool {
+  opaque
+  @layout == before.layout
+    and (every stripe in 0..@layout.stripes() {
+      every position in 0..@layout.width {
+        @lacks(stripe, position)
+          == (before.lacks(stripe, position)
+            or @layout.place(Piece { stripe, position }).disk == failed)
+      }
+    })
+    and every disk in 0..@layout.disks {
+      if disk != failed and before.is_rebuilt(disk) { @is_rebuilt(disk) }
+    }
+}
+
+pub spec fn Array.differs_only_on(self, changed: Int, other: Array) -> Bool {
+  @layout == other.layout
+    and every disk in 0..@layout.disks { disk == changed or @disks[disk] == other.disks[disk] }
+}
+
+// Two disks have failed, and the first had got `rebuilt` of its slots back when the second did.
+pub data DoubleFailure { first: Int, rebuilt: Int, second: Int }
+
+// These three say what that costs. They know only the layout, and none of the array's marks.
+pub spec fn DoubleFailure.takes(self, place: Place) -> Bool {
+  place.disk == @second or (place.disk == @first and place.slot >= @rebuilt)
+}
+
+pub spec fn DoubleFailure.ruins(self, layout: Layout, stripe: Int) -> Bool {
+  opaque
+  0 <= stripe < layout.stripes() and any a in 0..layout.width {
+    any b in 0..a {
+      @takes(layout.place(Piece { stripe, position: a }))
+        and @takes(layout.place(Piece { stripe, position: b }))
+    }
+  }
+}
+
+pub spec fn DoubleFailure.destroys(self, layout: Layout, piece: Piece) -> Bool {
+  @ruins(layout, piece.stripe) and @takes(layout.place(piece))
+}
+
+// What's gone is just what the failures destroyed, and the other disks need no rebuilding.
+pub spec fn Array.has_suffered(self, failures: DoubleFailure) -> Bool {
+  opaque
+  (every stripe in 0..@layout.stripes() {
+    every position in 0..@layout.width {
+      @is_gone(stripe, position) == failures.destroys(@layout, Piece { stripe, position })
+    }
+  })
+    and every disk in 0..@layout.disks {
+      disk == failures.first or disk == failures.second or @is_rebuilt(disk)
+    }
+}
+
+pub spec fn Array.has_lost_stripes_to(self, failures: DoubleFailure) -> Bool {
+  every stripe in 0..@layout.stripes() { @lacks_two(stripe) == failures.ruins(@layout, stripe) }
+}
+
+// Once both disks are rebuilt, every piece is back on its disk, apart from those that were
+// destroyed.
+pub spec fn Array.has_recovered_from(self, failures: DoubleFailure) -> Bool {
+  opaque
+  every stripe in 0..@layout.stripes() {
+    every position in 0..@layout.width {
+      piece = Piece { stripe, position }
+      if failures.destroys(@layout, piece) { @is_wiped(piece) } else { @is_safe(piece) }
+    }
+  }
+}
+
 // Nothing is missing, apart from the slots of this one disk that its rebuild hasn't reached.
 pub spec fn Array.is_whole_except(self, failed: Int) -> Bool {
   opaque
@@ -327,15 +399,7 @@ pub fn Array.is_lost(self, stripe: Int) -> Bool {
 pub fn Array.fail_disk(edit self, disk: Int) {
   claim @layout == old @layout
   claim if (old self).is_whole_except(disk) { @is_whole_except(disk) }
-
-  // It takes that disk's pieces, and no others.
-  claim every stripe in 0..@layout.stripes() {
-    every position in 0..@layout.width {
-      @lacks(stripe, position)
-        == ((old self).lacks(stripe, position)
-          or @layout.place(Piece { stripe, position }).disk == disk)
-    }
-  }
+  claim @lacks_just_one_more(disk, old self)
 
   spec before = @disks
 

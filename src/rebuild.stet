@@ -36,6 +36,7 @@ pub fn Rebuild.step(edit self, edit array: Array, edit drives: Drives) {
   require not array.is_rebuilt(@disk)
   claim @disk == old @disk and array.layout == (old array).layout
   claim if (old array).is_whole_except(@disk) { array.is_whole_except(@disk) }
+  claim array.has_same_losses(old array) and array.differs_only_on(@disk, old array)
 
   if @is_interruption_due(array) {
     @interrupt(edit array)

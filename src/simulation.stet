@@ -1,5 +1,8 @@
 // Runs the playout and the rebuilds together, from the first failure until no disk is missing.
-import ./array { Array, one_failure_loses_nothing, one_rebuild_makes_it_whole }
+import ./array {
+  Array, DoubleFailure, one_failure_loses_nothing, one_rebuild_makes_it_whole,
+  rebuilding_destroys_no_more, second_failure_destroys, two_rebuilds_recover_the_rest,
+}
 import ./audio
 import ./design { Design }
 import ./drives { Drives, ExtraLoad, Timing }
@@ -17,7 +20,7 @@ pub data Scenario {
   failed_disk: Int,  // It fails at time 0.
   second_failure: Failure? = none,
   max_listed: Int,  // late reads to keep the details of
-}
+} where second_failure?.disk != failed_disk
 
 pub data Repair {
   disk: Int,
@@ -49,6 +52,32 @@ pub spec fn loses_nothing(outcome: Outcome) -> Bool {
     and outcome.array.is_whole()
 }
 
+spec fn double_failure(
+  layout: Layout,
+  first: Int,
+  rebuilt_in_time: Int?,
+  second: Int,
+) -> DoubleFailure {
+  all_slots = if 0 <= first < layout.disks { layout.slots(first) } else { 0 }
+  DoubleFailure { first, rebuilt: rebuilt_in_time else all_slots, second }
+}
+
+// If a second disk fails, exactly the stripes that can't be recovered are listed, once each.
+// They've really lost those pieces, and every other piece is back on its disk.
+pub spec fn loses_just_what_it_must(outcome: Outcome, first: Int, second: Int) -> Bool {
+  opaque
+  layout = outcome.layout
+  lost = outcome.lost_stripes
+  failures = double_failure(layout, first, outcome.rebuilt_in_time, second)
+  (every stripe in lost { failures.ruins(layout, stripe) })
+    and (every stripe in 0..layout.stripes() {
+      lost.has(stripe) or not failures.ruins(layout, stripe)
+    })
+    and (every i in 1..lost.size { lost[i - 1] < lost[i] })
+    and outcome.array.layout == layout
+    and outcome.array.has_recovered_from(failures)
+}
+
 pub fn compare(design: Design, scenario: Scenario) -> Comparison {
   // Every pair of disks shares equally many stripes.
   spec repeats = scenario.stripes.ceil_div(design.blocks.size)
@@ -61,6 +90,11 @@ pub fn compare(design: Design, scenario: Scenario) -> Comparison {
 
   claim if scenario.second_failure is none {
     loses_nothing(result.declustered) and loses_nothing(result.conventional)
+  }
+
+  claim if scenario.second_failure is some(second) {
+    loses_just_what_it_must(result.declustered, scenario.failed_disk, second.disk)
+      and loses_just_what_it_must(result.conventional, scenario.failed_disk, second.disk)
   }
 
   declustered = Layout.declustered(design, scenario.stripes)
@@ -79,30 +113,18 @@ pub fn compare(design: Design, scenario: Scenario) -> Comparison {
 fn simulate_layout(take layout: Layout, scenario: Scenario, library_blocks: Int) -> Outcome {
   claim result.layout == old layout
   claim if scenario.second_failure is none { loses_nothing(result) }
-
-  var world = World(layout, scenario, library_blocks)
-  world.array.fail_disk(scenario.failed_disk)
-  world.coming_failure = scenario.second_failure
-  var repairs = List<Repair>()
-  repairs.push(world.repair(Failure { disk: scenario.failed_disk, at: 0s }, scenario.policy))
-
-  // Disks are rebuilt one at a time, in the order that they fail.
-  if scenario.second_failure is some(second) {
-    // If the second failure is still to come, the healthy time until then is skipped.
-    if world.coming_failure.take() is not none { world.array.fail_disk(second.disk) }
-    repairs.push(world.repair(Failure { ..second, at: min(second.at, world.now) }, scenario.policy))
+  claim if scenario.second_failure is some(second) {
+    loses_just_what_it_must(result, scenario.failed_disk, second.disk)
   }
 
+  var world = World(layout, scenario, library_blocks)
+  repairs = world.run(scenario)
   prove every stripe in 0..layout.stripes() {
     if scenario.second_failure is none { not world.array.lacks_two(stripe) }
   } by {
     if scenario.second_failure is none {
       one_failure_loses_nothing(world.array, scenario.failed_disk, stripe)
     }
-  }
-
-  prove if scenario.second_failure is none { world.array.is_whole() } by {
-    one_rebuild_makes_it_whole(world.array, scenario.failed_disk)
   }
 
   lost_stripes = world.array.lost_stripes()
@@ -170,25 +192,77 @@ fn World.new(layout: Layout, scenario: Scenario, library_blocks: Int) -> World {
   }
 }
 
+// Fails the scenario's disks, and plays on until they're rebuilt.
+fn World.run(edit self, scenario: Scenario) -> List<Repair> {
+  proved require @array.is_whole_except(scenario.failed_disk) and @rebuilt_in_time is none
+  claim @array.layout == old @array.layout and 0 <= scenario.failed_disk < @array.layout.disks
+  claim if scenario.second_failure is some(second) {
+    failures = double_failure(@array.layout, scenario.failed_disk, @rebuilt_in_time, second.disk)
+    @array.has_recovered_from(failures) and @array.has_lost_stripes_to(failures)
+  } else {
+    @array.is_whole_except(scenario.failed_disk) and @array.is_whole()
+  }
+
+  first = scenario.failed_disk
+  @array.fail_disk(first)
+  @coming_failure = scenario.second_failure
+  first_repair = @repair(Failure { disk: first, at: 0s }, scenario.policy)
+  second = scenario.second_failure else {
+    proof one_rebuild_makes_it_whole(@array, first)
+    return [first_repair]
+  }
+
+  // If the second failure is still to come, the healthy time until then is skipped.
+  if @coming_failure is not none { @fail_second_disk(first, second.disk) }
+
+  spec failures = double_failure(@array.layout, first, @rebuilt_in_time, second.disk)
+  spec before = @array
+  prove before.has_suffered(failures) and before.is_rebuilt(first)
+
+  second_repair = @repair(Failure { ..second, at: min(second.at, @now) }, scenario.policy)
+  proof rebuilding_destroys_no_more(before, @array, second.disk)
+  proof two_rebuilds_recover_the_rest(@array, failures)
+  [first_repair, second_repair]
+}
+
+fn World.fail_second_disk(edit self, first: Int, second: Int) {
+  claim @array.layout == old @array.layout and @coming_failure is none
+  claim if 0 <= first < @array.layout.disks and (old @array).is_whole_except(first) {
+    @array.has_suffered(DoubleFailure { first, rebuilt: (old @array).filled(first), second })
+  } by {
+    second_failure_destroys(old @array, @array, first, second)
+  }
+
+  @array.fail_disk(second)
+  @coming_failure = none
+}
+
 fn World.repair(edit self, failure: Failure, policy: Policy) -> Repair {
   claim @array.layout == old @array.layout and @array.is_rebuilt(failure.disk)
   claim if old @coming_failure is none and (old @array).is_whole_except(failure.disk) {
     @coming_failure is none and @array.is_whole_except(failure.disk)
   }
 
+  claim @has_only_rebuilt(failure.disk, old self)
+
   var rebuild = Rebuild(failure.disk, policy, @now)
   loop {
+    invariant rebuild.disk == failure.disk and @array.layout == old @array.layout
+    invariant @has_only_rebuilt(failure.disk, old self)
+
     // A failure comes before whatever else happens at the same time.
     if @coming_failure is some(second) and second.at <= rebuild.due {
       @advance_to(second.at)
       @rebuilt_in_time = @array.filled(failure.disk)
-      @array.fail_disk(second.disk)
-      @coming_failure = none
+      @fail_second_disk(failure.disk, second.disk)
     }
 
     @advance_to(rebuild.due)
     if @array.is_rebuilt(failure.disk) { break }
+
+    spec before = @array
     rebuild.step(edit @array, edit @drives)
+    proof rebuilding_destroys_no_more(before, @array, failure.disk)
   }
 
   Repair {
@@ -197,6 +271,23 @@ fn World.repair(edit self, failure: Failure, policy: Policy) -> Repair {
     took: @now - failure.at,
     redone: rebuild.redone,
   }
+}
+
+// Since `start`, nothing has been lost, unless the failure that was coming has come.
+spec fn World.has_only_rebuilt(self, disk: Int, start: World) -> Bool {
+  was_whole = start.array.is_whole_except(disk)
+  if @coming_failure == start.coming_failure {
+    return @rebuilt_in_time == start.rebuilt_in_time
+      and @array.has_same_losses(start.array)
+      and @array.differs_only_on(disk, start.array)
+      and (not was_whole or @array.is_whole_except(disk))
+  }
+
+  @coming_failure is none
+    and start.coming_failure is some(second)
+    and @rebuilt_in_time is some(rebuilt)
+    and (not was_whole
+      or @array.has_suffered(DoubleFailure { first: disk, rebuilt, second: second.disk }))
 }
 
 fn World.advance_to(edit self, time: Duration) {

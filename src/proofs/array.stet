@@ -1,4 +1,4 @@
-// Shows, a stripe at a time, that only a failure changes what's lost.
+// Shows, a stripe at a time, that only a failure changes what's lost, and what two of them lose.
 part of array
 
 spec fn is_beyond_repair(disks: [Disk], layout: Layout, stripe: Int, position: Int) -> Bool {
@@ -88,5 +88,53 @@ proof fn losses_are_the_same(before: Array, after: Array) {
   } by {
     state_says_what_is_gone(before, stripe, position)
     state_says_what_is_gone(after, stripe, position)
+  }
+}
+
+pub proof fn second_failure_destroys(before: Array, after: Array, first: Int, second: Int) {
+  require 0 <= first < before.layout.disks, before.is_whole_except(first)
+  require after.lacks_just_one_more(second, before)
+
+  spec failures = DoubleFailure { first, rebuilt: before.filled(first), second }
+  claim after.has_suffered(failures)
+
+  prove after.layout == before.layout
+  prove every stripe in 0..after.layout.stripes() {
+    every position in 0..after.layout.width {
+      after.lacks(stripe, position)
+        == failures.takes(after.layout.place(Piece { stripe, position }))
+    }
+  }
+
+  prove every stripe in 0..after.layout.stripes() {
+    after.lacks_two(stripe) == failures.ruins(after.layout, stripe)
+  }
+}
+
+pub proof fn rebuilding_destroys_no_more(before: Array, after: Array, disk: Int) {
+  require after.has_same_losses(before), after.differs_only_on(disk, before)
+  claim every failures: DoubleFailure {
+    if before.has_suffered(failures) and (disk == failures.first or disk == failures.second) {
+      after.has_suffered(failures)
+    }
+  }
+}
+
+pub proof fn two_rebuilds_recover_the_rest(array: Array, failures: DoubleFailure) {
+  require array.has_suffered(failures)
+  require 0 <= failures.first < array.layout.disks, array.is_rebuilt(failures.first)
+  require 0 <= failures.second < array.layout.disks, array.is_rebuilt(failures.second)
+  claim array.has_recovered_from(failures)
+  claim array.has_lost_stripes_to(failures)
+
+  prove every stripe in 0..array.layout.stripes() {
+    every position in 0..array.layout.width {
+      array.lacks(stripe, position) == failures.destroys(array.layout, Piece { stripe, position })
+    }
+  } by {
+    prove state_of(array.disks, array.layout, stripe, position) is :hole | :flushed
+    prove is_settled(array.disks, array.layout, stripe)
+    state_says_what_is_gone(array, stripe, position)
+    prove array.lacks(stripe, position) == array.is_gone(stripe, position)
   }
 }
