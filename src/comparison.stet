@@ -115,6 +115,13 @@ fn unlisted(count: Int) -> Text {
 }
 
 fn verdict(outcome: Outcome) -> Text {
+  // The engineer is never told that all is well after a late read or a lost stripe.
+  claim if outcome.playout.late > 0 { result.starts_with("the music stops ") }
+  claim (result == "the music keeps playing")
+    == (outcome.playout.late <= 0
+      and outcome.lost_stripes.is_empty()
+      and outcome.playout.reads != 0)
+
   var problems = List<Text>()
   if outcome.playout.late > 0 {
     problems.push(

@@ -26,6 +26,7 @@ pub data Tally {
 
 // A stream's next read.
 data Request { stream: Int, block: Int, asked_at: Duration, needed_at: Duration }
+  where asked_at <= needed_at
 
 pub type Playout {
   station: Station,
@@ -33,7 +34,21 @@ pub type Playout {
   max_listed: Int,      // An overloaded array can have too many late reads to keep.
   requests: Heap<Request>,
   pub readonly tally: Tally = Tally {},
+  history: ProofOnly<List<Read>> = proof_only([]),
 }
+  // No stream is dropped, and the earliest request is served first.
+  claim @requests.size == @station.streams and is_heap(@requests.items(), is_earlier)
+
+  // Every read is counted, and so is each that's late or lost.
+  claim @tally.reads == @history.size
+  claim @tally.late == @history.count(read => is_late(read))
+  claim @tally.missing == @history.count(read => read.arrived_at is none)
+  claim @tally.first_late.size == min(@tally.late, max(@max_listed, 0))
+
+// A read that has been made. One of lost audio never arrives.
+data Read { needed_at: Duration, arrived_at: Duration? }
+
+spec fn is_late(made: Read) -> Bool { made.arrived_at is some(time) and time > made.needed_at }
 
 pub fn Playout.new(station: Station, library_blocks: Int, max_listed: Int = 0) -> Playout {
   require library_blocks > 0
@@ -53,6 +68,9 @@ pub fn Playout.new(station: Station, library_blocks: Int, max_listed: Int = 0) -
 
 // Makes every read that's asked for before `end`.
 pub fn Playout.run_until(edit self, end: Duration, array: Array, edit drives: Drives) {
+  claim every request in @requests.items() { request.asked_at >= end }
+  claim @tally.reads == old @tally.reads + fetch.calls.size
+
   while @requests.peek() is some(request) and request.asked_at < end {
     next = @serve(copy request, array, edit drives)
     @requests.replace_first(next, is_earlier)
@@ -61,8 +79,14 @@ pub fn Playout.run_until(edit self, end: Duration, array: Array, edit drives: Dr
 
 // Returns the stream's next request.
 fn Playout.serve(edit self, request: Request, array: Array, edit drives: Drives) -> Request {
+  claim fetch.calls.size == 1
+  claim every fetch(asked, _, _) returned arrived_at {
+    @history == old @history + [Read { needed_at: asked.needed_at, arrived_at }]
+  }
+
   @tally.reads += 1
   fetched_at = fetch(request, array, edit drives)
+  @history = proof_only(@history + [Read { needed_at: request.needed_at, arrived_at: fetched_at }])
   if fetched_at is none { @tally.missing += 1 }
 
   // Lost audio is known to be lost at once, and silence plays in its place.

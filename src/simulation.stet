@@ -78,6 +78,16 @@ pub spec fn loses_just_what_it_must(outcome: Outcome, first: Int, second: Int) -
     and outcome.array.has_recovered_from(failures)
 }
 
+// The second disk fails when it's due, or as the first rebuild ends if that's sooner.
+pub spec fn meets_each_failure(repairs: [Repair], scenario: Scenario) -> Bool {
+  repairs.size == 1 + Int(scenario.second_failure is not none)
+    and repairs[0].disk == scenario.failed_disk
+    and repairs[0].failed_at == 0s
+    and if scenario.second_failure is some(second) {
+      repairs[1].disk == second.disk and repairs[1].failed_at == min(second.at, repairs[0].took)
+    }
+}
+
 pub fn compare(design: Design, scenario: Scenario) -> Comparison {
   // Every pair of disks shares equally many stripes.
   spec repeats = scenario.stripes.ceil_div(design.blocks.size)
@@ -96,6 +106,16 @@ pub fn compare(design: Design, scenario: Scenario) -> Comparison {
     loses_just_what_it_must(result.declustered, scenario.failed_disk, second.disk)
       and loses_just_what_it_must(result.conventional, scenario.failed_disk, second.disk)
   }
+
+  // Both layouts face the same playout, on the same disks, with the same failures and throttle.
+  claim before Playout.new(station, blocks, _) {
+    station == scenario.station and blocks == repeats * design.blocks.size * (design.width - 1)
+  }
+
+  claim before Drives.new(_, timing) { timing == scenario.timing }
+  claim before Rebuild.new(_, policy, _) { policy == scenario.policy }
+  claim meets_each_failure(result.declustered.repairs, scenario)
+  claim meets_each_failure(result.conventional.repairs, scenario)
 
   declustered = Layout.declustered(design, scenario.stripes)
   conventional =
@@ -202,6 +222,8 @@ fn World.run(edit self, scenario: Scenario) -> List<Repair> {
   } else {
     @array.is_whole_except(scenario.failed_disk) and @array.is_whole()
   }
+
+  claim meets_each_failure(result, scenario)
 
   first = scenario.failed_disk
   @array.fail_disk(first)
