@@ -107,6 +107,17 @@ pub spec fn Array.is_gone(self, stripe: Int, position: Int) -> Bool {
   @lacks(stripe, position) and @lacks_two(stripe)
 }
 
+pub spec fn Array.can_read(self, block: Int) -> Bool {
+  opaque
+  if not (0 <= block < @layout.audio_blocks()) { return false }
+  piece = @layout.piece_of_block(block)
+  not @is_gone(piece.stripe, piece.position)
+}
+
+pub spec fn Array.readable_blocks(self, end: Int) -> Int {
+  range_list(0, end).count(block => @can_read(block))
+}
+
 pub spec fn Array.has_same_losses(self, other: Array) -> Bool {
   opaque
   @layout == other.layout and every stripe in 0..@layout.stripes() {
@@ -140,7 +151,7 @@ pub spec fn Array.differs_only_on(self, changed: Int, other: Array) -> Bool {
 // Two disks have failed, and the first had got `rebuilt` of its slots back when the second did.
 pub data DoubleFailure { first: Int, rebuilt: Int, second: Int }
 
-// These three say what that costs. They know only the layout, and none of the array's marks.
+// These say what that costs. They know only the layout, and none of the array's marks.
 pub spec fn DoubleFailure.takes(self, place: Place) -> Bool {
   place.disk == @second or (place.disk == @first and place.slot >= @rebuilt)
 }
@@ -157,6 +168,16 @@ pub spec fn DoubleFailure.ruins(self, layout: Layout, stripe: Int) -> Bool {
 
 pub spec fn DoubleFailure.destroys(self, layout: Layout, piece: Piece) -> Bool {
   @ruins(layout, piece.stripe) and @takes(layout.place(piece))
+}
+
+spec fn DoubleFailure.spares(self, layout: Layout, block: Int) -> Bool {
+  opaque
+  0 <= block < layout.audio_blocks() and not @destroys(layout, layout.piece_of_block(block))
+}
+
+pub spec fn DoubleFailure.spared_blocks(self, layout: Layout) -> Int {
+  opaque
+  range_list(0, layout.audio_blocks()).count(block => @spares(layout, block))
 }
 
 // What's gone is just what the failures destroyed, and the other disks need no rebuilding.
@@ -195,6 +216,10 @@ pub spec fn Array.is_whole_except(self, failed: Int) -> Bool {
     (disk == failed or @disks[disk].checkpoint == @disks[disk].slots.size)
       and every slot in 0..@disks[disk].filled { not @disks[disk].is_hole[slot] }
   }
+}
+
+pub spec fn Array.lacks_one_disk_at_most(self) -> Bool {
+  any failed: Int { @is_whole_except(failed) }
 }
 
 // What's really in a piece's slot, whatever the marks say and with no help from parity.

@@ -209,6 +209,7 @@ pub fn Layout.audio_blocks(self) -> Int { @stripes() * (@width - 1) }
 
 pub fn Layout.piece_of_block(self, block: Int) -> Piece {
   require 0 <= block < @audio_blocks()
+  claim never panics
   claim @has_piece(result) and @block_of_piece(result) == block
 
   stripe = block / (@width - 1)

@@ -1,7 +1,7 @@
 // The station's live playout. Each stream plays consecutive blocks of audio, and asks for each a
 // little before it's needed.
 import random
-import ./array { Array }
+import ./array { Array, one_failure_loses_nothing }
 import ./audio
 import ./drives { Delay, Drives, Period }
 
@@ -70,6 +70,7 @@ pub fn Playout.new(station: Station, library_blocks: Int, max_listed: Int = 0) -
 pub fn Playout.run_until(edit self, end: Duration, array: Array, edit drives: Drives) {
   claim every request in @requests.items() { request.asked_at >= end }
   claim @tally.reads == old @tally.reads + fetch.calls.size
+  claim if array.lacks_one_disk_at_most() { @tally.missing == old @tally.missing }
 
   while @requests.peek() is some(request) and request.asked_at < end {
     next = @serve(copy request, array, edit drives)
@@ -116,7 +117,15 @@ fn Playout.serve(edit self, request: Request, array: Array, edit drives: Drives)
 
 // Returns when the block arrives, or none if it's lost.
 fn fetch(request: Request, array: Array, edit drives: Drives) -> Duration? {
+  claim if array.lacks_one_disk_at_most() { result is not none }
+
   piece = array.layout.piece_of_block(request.block)
+  prove every failed: Int {
+    if array.is_whole_except(failed) { not array.lacks_two(piece.stripe) }
+  } by {
+    one_failure_loses_nothing(array, failed, piece.stripe)
+  }
+
   bits = try array.read(piece)
   if bits != audio.block(request.block) { panic("a read returned the wrong audio") }
 

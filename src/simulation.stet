@@ -1,7 +1,8 @@
 // Runs the playout and the rebuilds together, from the first failure until no disk is missing.
 import ./array {
   Array, DoubleFailure, one_failure_loses_nothing, one_rebuild_makes_it_whole,
-  rebuilding_destroys_no_more, second_failure_destroys, two_rebuilds_recover_the_rest,
+  rebuilding_destroys_no_more, second_failure_destroys, spared_blocks_are_readable,
+  two_rebuilds_recover_the_rest,
 }
 import ./audio
 import ./design { Design }
@@ -50,6 +51,7 @@ pub spec fn loses_nothing(outcome: Outcome) -> Bool {
     and outcome.intact_blocks == outcome.layout.audio_blocks()
     and outcome.array.layout == outcome.layout
     and outcome.array.is_whole()
+    and outcome.playout.missing == 0
 }
 
 spec fn double_failure(
@@ -76,6 +78,7 @@ pub spec fn loses_just_what_it_must(outcome: Outcome, first: Int, second: Int) -
     and (every i in 1..lost.size { lost[i - 1] < lost[i] })
     and outcome.array.layout == layout
     and outcome.array.has_recovered_from(failures)
+    and outcome.intact_blocks == failures.spared_blocks(layout)
 }
 
 // The second disk fails when it's due, or as the first rebuild ends if that's sooner.
@@ -181,10 +184,15 @@ fn late_without_failure(
 fn count_intact_blocks(array: Array) -> Int {
   spec is_none_lost = every stripe in 0..array.layout.stripes() { not array.lacks_two(stripe) }
   claim if is_none_lost { result == array.layout.audio_blocks() }
+  claim result == array.readable_blocks(array.layout.audio_blocks())
 
   var intact = 0
   for block in 0..array.layout.audio_blocks() {
-    bits = array.read(array.layout.piece_of_block(block)) else continue
+    invariant intact == array.readable_blocks(block)
+
+    found = array.read(array.layout.piece_of_block(block))
+    prove array.can_read(block) == (found is not none)
+    bits = found else continue
     if bits != audio.block(block) { panic("a block didn't read back as it was written") }
     intact += 1
   }
@@ -202,7 +210,7 @@ type World {
 }
 
 fn World.new(layout: Layout, scenario: Scenario, library_blocks: Int) -> World {
-  claim result.array.layout == layout
+  claim result.array.layout == layout and result.playout.tally.missing == 0
   claim result.array.is_whole_except(scenario.failed_disk)
 
   World {
@@ -218,9 +226,14 @@ fn World.run(edit self, scenario: Scenario) -> List<Repair> {
   claim @array.layout == old @array.layout and 0 <= scenario.failed_disk < @array.layout.disks
   claim if scenario.second_failure is some(second) {
     failures = double_failure(@array.layout, scenario.failed_disk, @rebuilt_in_time, second.disk)
-    @array.has_recovered_from(failures) and @array.has_lost_stripes_to(failures)
+    @array.has_recovered_from(failures)
+      and @array.has_lost_stripes_to(failures)
+      and @array.readable_blocks(@array.layout.audio_blocks())
+        == failures.spared_blocks(@array.layout)
   } else {
-    @array.is_whole_except(scenario.failed_disk) and @array.is_whole()
+    @array.is_whole_except(scenario.failed_disk)
+      and @array.is_whole()
+      and @playout.tally.missing == old @playout.tally.missing
   }
 
   claim meets_each_failure(result, scenario)
@@ -244,6 +257,7 @@ fn World.run(edit self, scenario: Scenario) -> List<Repair> {
   second_repair = @repair(Failure { ..second, at: min(second.at, @now) }, scenario.policy)
   proof rebuilding_destroys_no_more(before, @array, second.disk)
   proof two_rebuilds_recover_the_rest(@array, failures)
+  proof spared_blocks_are_readable(@array, failures)
   [first_repair, second_repair]
 }
 
@@ -262,7 +276,9 @@ fn World.fail_second_disk(edit self, first: Int, second: Int) {
 fn World.repair(edit self, failure: Failure, policy: Policy) -> Repair {
   claim @array.layout == old @array.layout and @array.is_rebuilt(failure.disk)
   claim if old @coming_failure is none and (old @array).is_whole_except(failure.disk) {
-    @coming_failure is none and @array.is_whole_except(failure.disk)
+    @coming_failure is none
+      and @array.is_whole_except(failure.disk)
+      and @playout.tally.missing == old @playout.tally.missing
   }
 
   claim @has_only_rebuilt(failure.disk, old self)
@@ -271,6 +287,9 @@ fn World.repair(edit self, failure: Failure, policy: Policy) -> Repair {
   loop {
     invariant rebuild.disk == failure.disk and @array.layout == old @array.layout
     invariant @has_only_rebuilt(failure.disk, old self)
+    invariant if old @coming_failure is none and (old @array).is_whole_except(failure.disk) {
+      @playout.tally.missing == old @playout.tally.missing
+    }
 
     // A failure comes before whatever else happens at the same time.
     if @coming_failure is some(second) and second.at <= rebuild.due {

@@ -120,6 +120,15 @@ pub proof fn rebuilding_destroys_no_more(before: Array, after: Array, disk: Int)
   }
 }
 
+pub proof fn spared_blocks_are_readable(array: Array, failures: DoubleFailure) {
+  require array.has_suffered(failures)
+  claim array.readable_blocks(array.layout.audio_blocks()) == failures.spared_blocks(array.layout)
+
+  prove every block in 0..array.layout.audio_blocks() {
+    array.can_read(block) == failures.spares(array.layout, block)
+  }
+}
+
 pub proof fn two_rebuilds_recover_the_rest(array: Array, failures: DoubleFailure) {
   require array.has_suffered(failures)
   require 0 <= failures.first < array.layout.disks, array.is_rebuilt(failures.first)
