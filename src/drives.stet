@@ -5,6 +5,10 @@ import ./layout { Layout, Piece, Place }
 pub type Delay = Duration where 0s <= it <= 24h
 pub type Period = Duration where 0s < it <= 24h
 
+// A Duration stops growing after some 36,500 years, so a time that's later than this may be wrong.
+pub const max_years = 36_000
+pub const end_of_clock: Duration = 24h * 365 * max_years
+
 pub data Timing { seek: Delay, transfer: Period }
 
 // The work that a disk does because of a failure, and wouldn't have done otherwise.

@@ -4,7 +4,7 @@ import io
 import ./catalog { Found }
 import ./comparison
 import ./design { DiskCount, Width }
-import ./drives { Delay, Period, Timing }
+import ./drives { Delay, Period, Timing, end_of_clock, max_years }
 import ./playout { Station, StreamCount }
 import ./rebuild { InterruptionCount, Policy, Positive }
 import ./report
@@ -103,6 +103,10 @@ fn run(command: Command) -> Text {
       scenario = scenario_for(options, disks)
       found = find_design(disks, width)
       both = simulation.compare(found.design, scenario)
+      if max(both.declustered.elapsed, both.conventional.elapsed) > end_of_clock {
+        fail cli.invalid("decluster", "that would take more than {max_years} years")
+      }
+
       report.design_summary(found) + comparison.report(found.design, scenario, both)
     }
   }

@@ -3,7 +3,7 @@
 import random
 import ./array { Array, one_failure_loses_nothing }
 import ./audio
-import ./drives { Delay, Drives, Period }
+import ./drives { Delay, Drives, Period, end_of_clock }
 
 pub type StreamCount = Int where 1 <= it <= 1_000_000
 
@@ -26,7 +26,7 @@ pub data Tally {
 
 // A stream's next read.
 data Request { stream: Int, block: Int, asked_at: Duration, needed_at: Duration }
-  where asked_at <= needed_at
+  where asked_at <= needed_at <= asked_at + 24h
 
 pub type Playout {
   station: Station,
@@ -66,16 +66,22 @@ pub fn Playout.new(station: Station, library_blocks: Int, max_listed: Int = 0) -
   Playout { station, library_blocks, max_listed, requests }
 }
 
-// Makes every read that's asked for before `end`.
+// Makes every read that's asked for before `end`, or until the clock runs out.
 pub fn Playout.run_until(edit self, end: Duration, array: Array, edit drives: Drives) {
-  claim every request in @requests.items() { request.asked_at >= end }
+  claim every request in @requests.items() { request.asked_at >= min(end, end_of_clock) }
   claim @tally.reads == old @tally.reads + fetch.calls.size
   claim if array.lacks_one_disk_at_most() { @tally.missing == old @tally.missing }
 
-  while @requests.peek() is some(request) and request.asked_at < end {
+  while @requests.peek() is some(request) and request.asked_at < min(end, end_of_clock) {
+    decreases @requests.items().sum(waiting => time_left(waiting))
+
     next = @serve(copy request, array, edit drives)
     @requests.replace_first(next, is_earlier)
   }
+}
+
+spec fn time_left(request: Request) -> Int {
+  max((end_of_clock + 24h).micros() - request.needed_at.micros(), 0)
 }
 
 // Returns the stream's next request.

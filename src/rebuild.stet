@@ -37,6 +37,7 @@ pub fn Rebuild.step(edit self, edit array: Array, edit drives: Drives) {
   claim @disk == old @disk and array.layout == (old array).layout
   claim if (old array).is_whole_except(@disk) { array.is_whole_except(@disk) }
   claim array.has_same_losses(old array) and array.differs_only_on(@disk, old array)
+  claim 0 <= @steps_left(array) < (old self).steps_left(old array)
 
   if @is_interruption_due(array) {
     @interrupt(edit array)
@@ -45,6 +46,16 @@ pub fn Rebuild.step(edit self, edit array: Array, edit drives: Drives) {
   } else {
     @start_batch(array, edit drives)
   }
+}
+
+// A piece takes two steps at most, and an interruption throws away a whole disk at most.
+pub spec fn Rebuild.steps_left(self, array: Array) -> Int {
+  opaque
+  if not (0 <= @disk < array.layout.disks) { return 0 }
+  slots = array.layout.slots(@disk)
+  max(@policy.interruptions - @interruptions, 0) * (2 * slots + 2)
+    + 2 * (slots - array.filled(@disk))
+    + Int(@arrivals.is_empty())
 }
 
 // Interruptions are spaced evenly by progress and not by time. So both layouts meet the same ones,

@@ -223,6 +223,7 @@ fn World.new(layout: Layout, scenario: Scenario, library_blocks: Int) -> World {
 // Fails the scenario's disks, and plays on until they're rebuilt.
 fn World.run(edit self, scenario: Scenario) -> List<Repair> {
   proved require @array.is_whole_except(scenario.failed_disk) and @rebuilt_in_time is none
+  claim terminates
   claim @array.layout == old @array.layout and 0 <= scenario.failed_disk < @array.layout.disks
   claim if scenario.second_failure is some(second) {
     failures = double_failure(@array.layout, scenario.failed_disk, @rebuilt_in_time, second.disk)
@@ -285,6 +286,7 @@ fn World.repair(edit self, failure: Failure, policy: Policy) -> Repair {
 
   var rebuild = Rebuild(failure.disk, policy, @now)
   loop {
+    decreases (Int(@coming_failure is not none), rebuild.steps_left(@array))
     invariant rebuild.disk == failure.disk and @array.layout == old @array.layout
     invariant @has_only_rebuilt(failure.disk, old self)
     invariant if old @coming_failure is none and (old @array).is_whole_except(failure.disk) {
@@ -332,6 +334,9 @@ spec fn World.has_only_rebuilt(self, disk: Int, start: World) -> Bool {
 }
 
 fn World.advance_to(edit self, time: Duration) {
+  claim identical(self, World { ..old self, playout: @playout, drives: @drives, now: time })
+  claim if @array.lacks_one_disk_at_most() { @playout.tally.missing == old @playout.tally.missing }
+
   @playout.run_until(time, @array, edit @drives)
   @now = time
 }
