@@ -38,8 +38,17 @@ pub fn find(disks: DiskCount, width: Width) -> Found? {
   none
 }
 
+pub spec fn is_in_catalog(design: Design) -> Bool {
+  opaque
+  find(design.disks, design.width) is some(found) and found.design == design
+}
+
 // Returns the nearest sizes that have a design, and differ in only the disks or only the width.
 pub fn nearby(disks: DiskCount, width: Width) -> List<Design> {
+  // Asking for a suggested size gives the very design that was suggested.
+  claim every design in result { is_in_catalog(design) }
+  claim every design in result { (design.disks == disks) != (design.width == width) }
+
   var designs = List<Design>()
   var directions: List<(Int, Int)> = [(0, -1), (0, 1), (1, 0), (-1, 0)]
   for distance in 1..max_disks {

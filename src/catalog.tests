@@ -49,3 +49,10 @@ test "there's a suggestion at the ends of the ranges" {
   expect nearby_sizes(3, 256) == [(3, 2)]
   expect nearby_sizes(256, 256) == [(256, 255)]
 }
+
+// Among these sizes, all that are narrower than the disk count have a design.
+test "a stripe that's too wide is offered the two least changes that make it fit" {
+  (disks, excess) = (each(3..=8), each(0..=4))
+  width = disks + excess
+  expect nearby_sizes(disks, width) == [(disks, disks - 1), (width + 1, width)]
+}

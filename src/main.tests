@@ -17,6 +17,19 @@ test "a design is printed with its blocks" with scenarios {
   })
 }
 
+test "a design's summary names its family" with scenarios {
+  cases = [
+    ("9 3", "an orbit in a finite field"),
+    ("7 4", "the complement of a projective plane"),
+    ("38 18", "an orbit on a projective line"),
+  ]
+  with_tool(() => {
+    for (size, family) in cases {
+      expect run_command("design {size}").stdout.contains(": {family}.\n")
+    }
+  })
+}
+
 test "a size with no design exits with 1, and suggests others" with scenarios {
   stderr = """
     decluster: found no design for 5 disks and width 5, since a stripe has to leave some disk out.
