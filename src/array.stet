@@ -268,6 +268,7 @@ pub proof fn one_failure_loses_nothing(array: Array, failed: Int, stripe: Int) {
   prove every a in 0..array.layout.width {
     every b in 0..a { not (array.lacks(stripe, a) and array.lacks(stripe, b)) }
   } by {
+    // This is why a layout has to keep a stripe's pieces apart.
     pieces_are_on_different_disks(
       array.layout,
       Piece { stripe, position: a },
@@ -502,6 +503,7 @@ pub fn Array.checkpoint(edit self, disk: Int) {
     cache_is_not_needed(old @disks, @disks, @layout, stripe)
   }
 
+  // No stripe's losses have changed, so the array's haven't.
   proof losses_are_the_same(old self, self)
 }
 

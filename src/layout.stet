@@ -111,7 +111,7 @@ pub fn Layout.declustered(design: Design, stripes: StripeCount) -> Layout {
       layout.stripes_with(a, b) == repeats * blocks_with(design.blocks, u8(a), u8(b))
     }
   } by {
-    permutation_filter(rows, design.blocks, row => row.has(u8(a)) and row.has(u8(b)))
+    // Shuffling changes no count.
     prove blocks_with(rows, u8(a), u8(b)) == blocks_with(design.blocks, u8(a), u8(b))
     rows_share_as_blocks_do(layout.places, rows, u8(a), u8(b))
     repeats_share_alike(layout, a, b, layout.repeats)

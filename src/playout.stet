@@ -129,6 +129,7 @@ fn fetch(request: Request, array: Array, edit drives: Drives) -> Duration? {
   prove every failed: Int {
     if array.is_whole_except(failed) { not array.lacks_two(piece.stripe) }
   } by {
+    // Parity makes up for whichever disk it is.
     one_failure_loses_nothing(array, failed, piece.stripe)
   }
 

@@ -86,6 +86,7 @@ proof fn losses_are_the_same(before: Array, after: Array) {
       after.is_gone(stripe, position) == before.is_gone(stripe, position)
     }
   } by {
+    // On both sides, what's gone can be read from the states.
     state_says_what_is_gone(before, stripe, position)
     state_says_what_is_gone(after, stripe, position)
   }
@@ -98,7 +99,6 @@ pub proof fn second_failure_destroys(before: Array, after: Array, first: Int, se
   spec failures = DoubleFailure { first, rebuilt: before.filled(first), second }
   claim after.has_suffered(failures)
 
-  prove after.layout == before.layout
   prove every stripe in 0..after.layout.stripes() {
     every position in 0..after.layout.width {
       after.lacks(stripe, position)

@@ -21,8 +21,6 @@ proof fn rows_share_as_blocks_do(places: [List<Place>], blocks: [Block], a: u8, 
   if blocks.size > 0 {
     spec last = blocks.size - 1
     rows_share_as_blocks_do(places[..last], blocks[..last], a, b)
-    prove has_disk(places[last], a) == blocks[last].has(a)
-    prove has_disk(places[last], b) == blocks[last].has(b)
   }
 }
 
@@ -60,9 +58,4 @@ proof fn stripe_spans_its_row(layout: Layout, repeat: Int, row: Int, disk: Int) 
 
   spec stripe = repeat * layout.places.size + row
   claim layout.spans(stripe, disk) == has_disk(layout.places[row], disk)
-
-  prove 0 <= stripe < layout.stripes() and stripe % layout.places.size == row
-  prove every position in 0..layout.width {
-    layout.place(Piece { stripe, position }).disk == layout.places[row][position].disk
-  }
 }
