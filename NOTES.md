@@ -3,6 +3,7 @@
 ## Open questions about the spec
 - **What are conventional groups when the width doesn't divide the disk count?** They keep the same
   width, and the disks that are left over stay idle. The disk that fails first is never an idle one.
+  The second may be, and then the groups lose nothing to it and have nothing to rebuild.
 - **Where is a dead disk rebuilt?** On a blank spare that takes its place at once, and not in spare
   space on the survivors. So declustering lightens the survivors' load, and the spare sets the pace.
 - **Is a stripe lost if its piece was rebuilt, but not checkpointed?** Only if an interruption came
@@ -23,7 +24,9 @@
   gives the other ranges.
 - A size has no design if the width isn't below the disk count, or if no family gives one whose
   blocks name at most 4,194,304 disks in all. One may still exist in theory.
-- A suggestion changes only the disk count or only the width. The nearest two are given, with ties.
+- A suggestion changes only the disk count or only the width. Fewer disks, more disks, narrower and
+  wider each offer their nearest size, if they have one. The nearest two of those are given, with
+  ties.
 - The same command line always gives the same report.
 - Each layout rounds the stripes up to whole repeats of its pattern, so the groups may have a few
   more than the design. Those few are rebuilt, but not played.
@@ -32,6 +35,9 @@
 - Interruptions are spaced evenly by a rebuild's progress, and each rebuild meets all of them.
 - A second failure takes a checkpoint at once. The second disk is rebuilt after the first, and its
   rebuild time includes that wait. If it fails after the first rebuild, the time between is skipped.
+- A failure comes before anything else at the same instant, so one at the very end of a rebuild is
+  reported as during it.
+- Each layout's audio reads are counted until its own last rebuild ends.
 - A piece counts as rebuilt once all of its reads have arrived and the pieces before it are written.
   An audio read that was asked for before its disk failed is still served.
 - A lost stripe's blocks on surviving disks can still be played. Its others play as silence, and

@@ -25,8 +25,8 @@ Part of the report of `simulate 36 6`:
     Declustered: the music keeps playing.
     Conventional: the music stops 47 times, for up to 57.381ms.
 
-It exits with 0 after any report, 1 if it has no design for the size, 2 for a bad command line, and
-3 if the report couldn't be written.
+It exits with 0 after any report, 1 if it has no design for the size, 2 for a bad command line or
+a run that would last over 36,000 simulated years, and 3 if the report couldn't be written.
 
 ## The model
 - **Designs.** It takes the smallest that it can get from projective planes, complete designs,
@@ -46,13 +46,33 @@ A run needs 18 bytes for each piece, so 50 million stripes of width 6 take 5 GB 
 minute. It also takes time for each audio read, so a huge number of streams or pauses is slow.
 
 ## What's proved
+Most of these are claims on `compare`, in src/simulation.stet. They're about the figures that it
+returns, so reading the options and printing those figures are only tested. So is the absence of
+panics.
 - No stripe puts two of its pieces on one disk, in either layout.
-- A read gives what was written or nothing, after any failures, rebuilding and interruptions.
-- If only one disk fails, a simulation ends with no stripe lost and every block readable, however
-  often it's interrupted. That it does end, with the disk whole again, is only tested.
-- The stripes that are listed as lost are exactly those with two or more pieces marked as missing,
-  and a read gives nothing only for a missing piece of one of those. That no piece is marked as
-  missing while its bits are still on a disk is only tested.
+- In the declustered layout that's simulated, every pair of disks shares equally many stripes. The
+  function that gives the report that figure counts them exactly.
+- A read gives what was written or nothing, after any failures, rebuilding and interruptions. It
+  gives nothing only if that piece and another of its stripe have really been wiped.
+- A failure wipes just its own disk's pieces. Rebuilding, checkpoints and interruptions never change
+  what can be read.
+- The rebuilds end, however often they're interrupted. That the work before and after them ends,
+  such as finding a design, is only tested.
+- If only one disk fails, no stripe is lost and no read finds its audio missing. At the end, every
+  piece is on its own disk as it was written, and is checkpointed.
+- If a second disk fails, the lost stripes are exactly those with one piece on it, and another on
+  the part of the first disk that wasn't rebuilt yet. Those pieces end up wiped, every other is on
+  its disk as it was written, and the count of blocks that read back is exact. How far the rebuild
+  has got by a given time is only tested.
+- Both layouts get the same station, seed, audio library, disk timing and rebuild options. The same
+  disks fail, and the second is recorded as failing when it's due, or as the first rebuild ends if
+  that's sooner.
+- Playout makes every read that's due, and counts as late exactly those that arrive after they're
+  needed. When a read is due, when it arrives and how long the gap lasts are only tested.
+- The verdict is "the music keeps playing" exactly when some audio was read, none was late and no
+  stripe was lost. After any late read, it says that the music stops.
+- Asking for a suggested size gives the suggested design, and it differs in only the disks or only
+  the width. That there are suggestions, and that they're the nearest, is only tested.
 
 ## What's checked as it runs
 - Every design is checked before it's used, and that check is proved to pass only those in which
@@ -60,9 +80,8 @@ minute. It also takes time for each audio read, so a huge number of streams or p
 - Every audio read, and every block at the end, is compared with what was written.
 
 ## What's only tested
-- The layout repeats its design whole, so each pair of disks shares equally many stripes.
-- After a second failure, the lost stripes are those that the bits on the disks can't restore, and
-  later interruptions lose no more.
-- Timing, throttling, load and late reads, by cases worked by hand. Late reads are also compared
-  with a plain version. The timing model hasn't been compared with real disks.
-- The suggested sizes, the command line and the report's wording.
+- Timing, throttling, the spacing of interruptions, extra load and "Late with no failure". Besides
+  cases worked by hand, small simulations are compared figure by figure with a plain version, in
+  src/plain.tests. The timing model hasn't been compared with real disks.
+- Which disks form the conventional groups, and how parity rotates.
+- Which sizes have a design, the command line, the exit codes and the rest of the report's wording.
