@@ -462,6 +462,7 @@ pub fn Array.rebuild_slot(edit self, disk: Int) {
   claim @layout == old @layout
   claim if (old self).is_whole_except(disk) { @is_whole_except(disk) }
   claim @has_same_losses(old self)
+  claim @filled(disk) == (old self).filled(disk) + 1
 
   spec before = @disks
   slot = @filled(disk)
@@ -495,6 +496,7 @@ pub fn Array.checkpoint(edit self, disk: Int) {
   claim @layout == old @layout
   claim if (old self).is_whole_except(disk) { @is_whole_except(disk) }
   claim @has_same_losses(old self)
+  claim @filled(disk) == (old self).filled(disk) and @slots_since_checkpoint(disk) == 0
 
   @disks[disk].checkpoint = @disks[disk].filled
   prove every stripe in 0..@layout.stripes() {
@@ -513,6 +515,7 @@ pub fn Array.interrupt(edit self, disk: Int) {
   claim @layout == old @layout
   claim if (old self).is_whole_except(disk) { @is_whole_except(disk) }
   claim @has_same_losses(old self)
+  claim @filled(disk) == (old @disks)[disk].checkpoint
 
   edit spare = @disks[disk]
   spare.slots[spare.checkpoint..spare.filled].fill(garbage)
