@@ -56,3 +56,9 @@ test "a stripe that's too wide is offered the two least changes that make it fit
   width = disks + excess
   expect nearby_sizes(disks, width) == [(disks, disks - 1), (width + 1, width)]
 }
+
+// On q² + 1 disks, the orbit of a circle of q + 1 has only q(q² + 1) blocks.
+test "an orbit that's far smaller than its group is found, and preferred" {
+  q = each(7, 13)
+  expect block_count(q * q + 1, q + 1) == q * (q * q + 1)
+}
