@@ -12,16 +12,25 @@ test "affine geometries have each pair of disks in one block" {
   expect find(disks, width)?.design.blocks_per_pair == 1
 }
 
-test "every orbit is a design, within the size that it promised" {
-  disks = each(3..=20)
-  for width in 2..disks {
-    for candidate in candidates(disks, width, 3_000) {
-      if candidate.family is :differences(_) { continue }  // The next test has these.
-      blocks = construct(candidate, disks, width) else panic("only a search can fail")
-      expect blocks.size <= candidate.blocks
-      expect Design.checked(disks, width, blocks) is not none
-    }
+// Families are ranked and refused by their listed sizes, so one that's too large hides a design.
+fn expect_exact_sizes(disks: DiskCount, width: Width, max_blocks: Size) {
+  for candidate in candidates(disks, width, max_blocks) {
+    if candidate.family is :differences(_) { continue }  // A later test has these.
+    blocks = construct(candidate, disks, width) else panic("only a search can fail")
+    expect blocks.size == candidate.blocks
+    expect Design.checked(disks, width, blocks) is not none
   }
+}
+
+test "every orbit on a few disks is a design, of just the size that it's listed with" {
+  disks = each(3..=20)
+
+  // No orbit in a field or on a line is larger than this, so none of those is left out.
+  for width in 2..disks { expect_exact_sizes(disks, width, 20 * 19 * 18) }
+}
+
+test "so is every small orbit on more disks" (disks: DiskCount, width: Width) {
+  if width < disks { expect_exact_sizes(disks, width, 3_000) }
 }
 
 // `find` panics if what the search gives it is unbalanced.
