@@ -17,7 +17,7 @@ pub type Family =
 
 pub data Found { family: Family, is_complement: Bool, design: Design }
 
-// A construction that's worth trying, and the most blocks that it can give.
+// A construction that's worth trying, and how many blocks it gives.
 data Candidate { family: Family, blocks: Int }
 
 pub fn find(disks: DiskCount, width: Width) -> Found? {

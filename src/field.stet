@@ -40,6 +40,8 @@ pub fn Field.log(self, element: Int) -> Int {
 
 pub fn Field.add(self, a: Int, b: Int) -> Int { add_multiple(a, b, 1, @prime) }
 
+pub fn Field.subtract(self, a: Int, b: Int) -> Int { add_multiple(a, b, @prime - 1, @prime) }
+
 pub fn Field.multiply(self, a: Int, b: Int) -> Int {
   if a == 0 or b == 0 { 0 } else { @power(@log(a) + @log(b)) }
 }
@@ -79,6 +81,7 @@ test "the field laws hold" {
   for a in 0..field.order {
     if a != 0 { expect field.multiply(a, field.inverse(a)) == 1 }
     for b in 0..field.order {
+      expect field.add(field.subtract(a, b), b) == a
       for c in 0..field.order {
         expect field.multiply(a, field.add(b, c))
           == field.add(field.multiply(a, b), field.multiply(a, c))

@@ -29,14 +29,12 @@ pub fn affine(disks: DiskCount, width: Width) -> List<Block> {
   orbit(symmetric_block(numbers, width, 1), affine_maps(numbers))
 }
 
-// Returns a bound on the number of blocks, or none if there's no field of this size.
+// Returns the number of blocks, or none if there's no field of this size.
 pub fn affine_size(disks: DiskCount, width: Width) -> Int? {
-  prime = try prime_base(disks)
-
-  // The block is then a subfield, which its own shifts leave in place. Its images are the lines of
-  // an affine geometry.
-  is_subfield = prime_base(width) == prime and (disks - 1) % (width - 1) == 0
-  disks * (disks - 1) / symmetry(disks, width, 1) / if is_subfield { width } else { 1 }
+  _ = try prime_base(disks)
+  numbers = Field(disks)
+  infinity = numbers.order
+  disks * (disks - 1) / maps_fixing(numbers, symmetric_block(numbers, width, 1), [infinity])
 }
 
 // The disks are a field's elements and one more for infinity, and the group is the maps from x to
@@ -55,7 +53,13 @@ pub fn projective_line(disks: DiskCount, width: Width) -> List<Block> {
 
 pub fn projective_line_size(disks: DiskCount, width: Width) -> Int? {
   _ = try prime_base(disks - 1)
-  disks * (disks - 1) * (disks - 2) / symmetry(disks - 1, width, 2)
+
+  // The group takes any three disks to any others, so then the orbit has every set of disks.
+  if min(width, disks - width) <= 3 { return complete_size(disks, width, disks.pow(3)) }
+
+  numbers = Field(disks - 1)
+  block = symmetric_block(numbers, width, 2)
+  disks * (disks - 1) * (disks - 2) / maps_fixing(numbers, block, block.map(disk => Int(disk)))
 }
 
 // Singer's construction. The plane's points are the elements of a field of order q³, apart from a
@@ -110,6 +114,48 @@ fn symmetry(order: Int, width: Width, fixed_points: Int) -> Int {
   var best = 1
   for fixed in 0..=min(fixed_points, width - 1) { best = max(best, (order - 1).gcd(width - fixed)) }
   best
+}
+
+// Counts the maps that leave the block in place. The group has that many maps for each block of the
+// orbit.
+//
+// Just one map takes three given points to 0, infinity and 1. So this counts the choices of them
+// that give the block the same image as the first choice does. Each is a point of the block, except
+// that if the group leaves infinity in place, that's the only one of the `poles`.
+fn maps_fixing(numbers: Field, block: Block, poles: [Int]) -> Int {
+  gaps = logs_of_gaps(numbers)
+  period = numbers.order - 1
+
+  // Dividing by the point that goes to 1 subtracts its logarithm. The table covers two periods, so
+  // that the innermost loop needs no remainder.
+  first = logs_of_image(gaps, block, block[0], poles[poles.size - 1], period)
+  is_in_image = List.filled_by(2 * period, log => first.has((log + first[0]) % period))
+
+  var count = 0
+  for zero in block {
+    for pole in poles {
+      if zero == pole { continue }
+      logs = logs_of_image(gaps, block, zero, pole, period)
+      count += logs.count(one => logs.all(log => is_in_image[log - one + period]))
+    }
+  }
+
+  count
+}
+
+// Tabulates the logarithm of x - y. A gap to infinity cancels out of a ratio, so it's given as 0.
+fn logs_of_gaps(numbers: Field) -> List<List<Int>> {
+  infinity = numbers.order
+  List.filled_by(infinity + 1, y => List.filled_by(infinity + 1, x => {
+    if x == y or x == infinity or y == infinity { 0 } else { numbers.log(numbers.subtract(x, y)) }
+  }))
+}
+
+// Returns the logarithm of (x - zero) / (x - pole) for each of the block's other points.
+fn logs_of_image(gaps: [List<Int>], block: Block, zero: Int, pole: Int, period: Int) -> List<Int> {
+  block
+    .filter(x => x != zero and x != pole)
+    .map(x => (gaps[zero][x] - gaps[pole][x]).floor_mod(period))
 }
 
 fn orbit(base: Block, generators: [Permutation]) -> List<Block> {
