@@ -265,3 +265,12 @@ test "a seed always gives the same report, and another seed gives another" with 
     expect other.exit_code == 0 and other.stdout != report.stdout
   })
 }
+
+test "a piece that's lost isn't said to be rebuilt again" with scenarios {
+  // Both disks of the only mirror fail at once, so the groups have nothing to rebuild from.
+  with_tool(() => {
+    report = run_command("simulate 3 2 --stripes 300 --second 1 --after 0s").stdout
+    expect_row(report, "Stripes lost 100 300")
+    expect_row(report, "Pieces rebuilt again 300 0")
+  })
+}
