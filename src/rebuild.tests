@@ -64,3 +64,35 @@ test "a rebuild meets every interruption, and still restores every block" (
     expect array.holds(array.layout.place(piece)) and array.read(piece) == audio.block(block)
   }
 }
+
+fn pieces_held(array: Array, disk: Int) -> Int {
+  List
+    .filled_by(array.layout.slots(disk), slot => Place { disk, slot })
+    .count(place => array.holds(place))
+}
+
+test "the pieces that are rebuilt again are those that the spare held, and then didn't" (
+  sample: Sample,
+  stripes: FewStripes,
+  batch: Few,
+  checkpoint_every: Few,
+  interruptions: Few,
+  second_failure: (u8, Few)?,
+) {
+  var array = Array(sample.layout(stripes))
+  var drives = Drives(sample.disks, Timing { seek: 5ms, transfer: 1ms })
+  var rebuild = Rebuild(0, Policy { ..unthrottled, batch, checkpoint_every, interruptions }, 0s)
+  var steps = 0, thrown_away = 0
+  array.fail_disk(0)
+  while not array.is_rebuilt(0) {
+    held = pieces_held(array, 0)
+    rebuild.step(edit array, edit drives)
+    thrown_away += max(held - pieces_held(array, 0), 0)
+    expect rebuild.redone == thrown_away
+
+    steps += 1
+    if second_failure is some((other, after_steps)) and after_steps == steps {
+      array.fail_disk(1 + Int(other) % (sample.disks - 1))
+    }
+  }
+}
