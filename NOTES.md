@@ -42,3 +42,5 @@
   An audio read that was asked for before its disk failed is still served.
 - A lost stripe's blocks on surviving disks can still be played. Its others play as silence, and
   count as reads of lost audio and not as late ones.
+- A lost piece is never rebuilt, so it isn't among those that are rebuilt again. But it counts as
+  progress toward the throttle, the next checkpoint and the next interruption.

@@ -456,6 +456,12 @@ pub fn Array.slots_since_checkpoint(self, disk: Int) -> Int {
   @disks[disk].filled - @disks[disk].checkpoint
 }
 
+// Counts what an interruption would throw away. The slot of a lost piece holds nothing.
+pub fn Array.pieces_since_checkpoint(self, disk: Int) -> Int {
+  spare = @disks[disk]
+  spare.is_hole[spare.checkpoint..spare.filled].count(is_hole => not is_hole)
+}
+
 // Rebuilds the next slot from the rest of its stripe, or leaves a hole if the stripe is lost.
 pub fn Array.rebuild_slot(edit self, disk: Int) {
   require @filled(disk) < @layout.slots(disk)

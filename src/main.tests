@@ -108,7 +108,7 @@ test "a report with late reads and lost stripes has each figure in its own row" 
     Time to rebuild disk 0            2.530s        2.416s
     Disk 2 fails during that             yes           yes
     Time to rebuild disk 2            3.972s        3.824s
-    Pieces rebuilt again                  35            35
+    Pieces rebuilt again                  27            15
     Survivors with extra load         4 of 4        1 of 4
     Busiest one's extra time           44.9%         26.8%
     Audio reads                          195           190

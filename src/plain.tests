@@ -37,7 +37,7 @@ type Model {
   streams: List<Stream>,
   now: Duration = 0s,
   done: Int = 0,            // slots of the disk that's being rebuilt
-  unsaved: List<Int> = [],  // the stripes that were rebuilt since the last checkpoint
+  unsaved: List<Int> = [],  // the stripes that were passed since the last checkpoint
   figures: Figures,
 }
 
@@ -157,8 +157,8 @@ fn Model.rebuild(edit self, disk: Int) {
   while @done < stripes.size {
     if stops.first() == @done {
       stops.remove(0)
+      redone += @unsaved.count(stripe => not @disks[disk].gone.has(stripe))
       @disks[disk].gone.extend(@unsaved)
-      redone += @unsaved.size
       @done -= @unsaved.size
       @unsaved.clear()
       @wait_until(max(@now + policy.pause, throttled_until))

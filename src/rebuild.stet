@@ -68,7 +68,7 @@ fn Rebuild.is_interruption_due(self, array: Array) -> Bool {
 // Reads that were already queued still take up the survivors' time.
 fn Rebuild.interrupt(edit self, edit array: Array) {
   @interruptions += 1
-  @redone += array.slots_since_checkpoint(@disk)
+  @redone += array.pieces_since_checkpoint(@disk)
   array.interrupt(@disk)
   @arrivals.clear()
   @due = max(@due + @policy.pause, @next_batch_at)
