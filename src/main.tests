@@ -274,3 +274,19 @@ test "a piece that's lost isn't said to be rebuilt again" with scenarios {
     expect_row(report, "Pieces rebuilt again 300 0")
   })
 }
+
+test "a disk that survives only the first failure still has its extra load reported"
+    with scenarios {
+  // In the groups, disk 1 alone rebuilds its mirror, and later disk 0's spare alone rebuilds it.
+  arguments = "simulate 4 2 --stripes 600 --second 1 --after 10h --interruptions 0 --streams 1 "
+    + "--block-time 24h"
+  with_tool(() => {
+    report = run_command(arguments).stdout
+    rows = report.lines().map(line => line.words().list())
+    for disk in ["0", "1"] {
+      expect rows.any(row => row.first() == disk and row.get(row.size - 2) == "300")
+    }
+
+    expect_row(report, "Survivors with extra load 4 of 4 2 of 4")
+  })
+}
