@@ -2,20 +2,22 @@ import ./catalog
 import ./drives { Timing }
 import ./playout { LateRead, Station, Tally }
 import ./rebuild { Policy }
+import ./samples { FewStripes, Sample }
+import ./simulation { Failure }
+
+const base = Scenario {
+  stripes: 7,
+  timing: Timing { seek: 8ms, transfer: 6ms },
+  station: Station { streams: 1, block_time: 1s, buffer: 250ms, seed: 1 },
+  policy: Policy { batch: 1, rate: 100, checkpoint_every: 1, interruptions: 0, pause: 0s },
+  failed_disk: 0,
+  max_listed: 0,
+}
 
 // A real outcome, but with these reads and losses in place of its own.
 fn outcome_with(playout: Tally, lost_stripes: [Int] = []) -> Outcome {
   found = catalog.find(7, 3) else panic("it has a design")
-  scenario = Scenario {
-    stripes: 7,
-    timing: Timing { seek: 8ms, transfer: 6ms },
-    station: Station { streams: 1, block_time: 1s, buffer: 250ms, seed: 1 },
-    policy: Policy { batch: 1, rate: 100, checkpoint_every: 1, interruptions: 0, pause: 0s },
-    failed_disk: 0,
-    max_listed: 0,
-  }
-
-  Outcome { ..simulation.compare(found.design, scenario).declustered, playout, lost_stripes }
+  Outcome { ..simulation.compare(found.design, base).declustered, playout, lost_stripes }
 }
 
 test "the music keeps playing only if some audio was read, and none was late or lost" {
@@ -50,4 +52,44 @@ test "each late read and lost stripe is either listed or counted as left out" {
 
     """
   expect findings("Groups", outcome_with(tally, [1, 4, 6]), 2) == expected
+}
+
+// Any disk fails, and perhaps any other, during its rebuild or after it.
+type Drawn { sample: Sample, stripes: FewStripes, first: u8, second: (u8, u8)? }
+
+// Returns the results, and each line of their report as a list of words.
+fn Drawn.simulate(self) -> (Comparison, List<List<Text>>) {
+  disks = @sample.disks
+  found = catalog.find(disks, @sample.width) else panic("every sample has a design")
+  failed_disk = Int(@first) % disks
+  second_failure = @second.map(((further, wait)) => Failure {
+    disk: (failed_disk + 1 + Int(further) % (disks - 1)) % disks,
+    at: Int(wait) * 2ms,
+  })
+
+  scenario = Scenario { ..base, stripes: @stripes, failed_disk, second_failure }
+  both = simulation.compare(found.design, scenario)
+  text = report(found.design, scenario, both)
+  (both, text.lines().map(line => line.words().map(word => "{word}")))
+}
+
+fn row_of(lines: [List<Text>], label: Str) -> List<Text> {
+  row = lines.first_where(line => line.join(" ").starts_with(label)) else panic("it has the row")
+  copy row[label.words().count()..]
+}
+
+test "the report accounts for every extra read, whichever disk made it" (drawn: Drawn) {
+  (both, lines) = drawn.simulate()
+  disk_rows = lines.filter(line => line.first()?.to_int() is not none)
+  for column, outcome in [both.declustered, both.conventional] {
+    loads = outcome.extra_loads
+    shown = disk_rows.filter_map(row => row[1 + 2 * column].to_int())
+    expect shown.sum() == loads.sum(load => load.reads)
+
+    loaded = row_of(lines, "Survivors with extra load")[3 * column..][..3].join(" ")
+    expect loaded == "{loads.count(load => load.reads > 0)} of {disk_rows.size}"
+
+    busiest = loads.map(load => load.busy).max() else panic("it has disks")
+    expect row_of(lines, "Busiest one's extra time")[column] == percent(busiest, outcome.elapsed)
+  }
 }
