@@ -35,6 +35,8 @@
 - Interruptions are spaced evenly by a rebuild's progress, and each rebuild meets all of them.
 - A second failure takes a checkpoint at once. The second disk is rebuilt after the first, and its
   rebuild time includes that wait. If it fails after the first rebuild, the time between is skipped.
+- With two failures, a disk that fails counts as a survivor too if it, or its spare, had any extra
+  load in either layout. The two share its number and its row.
 - A failure comes before anything else at the same instant, so one at the very end of a rebuild is
   reported as during it.
 - Each layout's audio reads are counted until its own last rebuild ends.

@@ -36,15 +36,16 @@ fn setup(design: Design, scenario: Scenario, both: Comparison) -> Text {
 
 fn totals(both: Comparison) -> Text {
   var rows: List<List<Text>> = [["", "declustered", "conventional"]]
-  conventional = total_rows(both.conventional)
-  for i, (label, value) in total_rows(both.declustered) {
+  disks = surviving_disks(both)
+  conventional = total_rows(both.conventional, disks)
+  for i, (label, value) in total_rows(both.declustered, disks) {
     rows.push([label, value, conventional[i].1])
   }
 
   format_table(rows, [:left, :right, :right])
 }
 
-fn total_rows(outcome: Outcome) -> List<(Text, Text)> {
+fn total_rows(outcome: Outcome, surviving: [Int]) -> List<(Text, Text)> {
   var rows: List<(Text, Text)> = [("Stripes", outcome.layout.stripes().with_commas())]
   for i, repair in outcome.repairs {
     if i > 0 {
@@ -55,7 +56,7 @@ fn total_rows(outcome: Outcome) -> List<(Text, Text)> {
     rows.push(("Time to rebuild disk {repair.disk}", time_text(repair.took)))
   }
 
-  loads = surviving_disks(outcome).map(disk => outcome.extra_loads[disk])
+  loads = surviving.map(disk => outcome.extra_loads[disk])
   busiest = loads.map(load => load.busy).max() else panic("two failures leave a disk")
   rows.append([
     ("Pieces rebuilt again", outcome.repairs.sum(repair => repair.redone).with_commas()),
@@ -72,10 +73,13 @@ fn total_rows(outcome: Outcome) -> List<(Text, Text)> {
   rows
 }
 
-fn surviving_disks(outcome: Outcome) -> List<Int> {
-  List
-    .filled_by(outcome.extra_loads.size, disk => disk)
-    .filter(disk => not outcome.repairs.any(repair => repair.disk == disk))
+// With two failures, one disk can bear extra load before it fails, and the other's spare afterward.
+fn surviving_disks(both: Comparison) -> List<Int> {
+  List.filled_by(both.declustered.layout.disks, disk => disk).filter(disk => {
+    has_failed = both.declustered.repairs.any(repair => repair.disk == disk)
+    reads = both.declustered.extra_loads[disk].reads + both.conventional.extra_loads[disk].reads
+    not has_failed or reads > 0
+  })
 }
 
 fn survivors(both: Comparison) -> Text {
@@ -83,7 +87,7 @@ fn survivors(both: Comparison) -> Text {
     ["", "declustered", "", "conventional", ""],
     ["Survivor", "extra reads", "extra time", "extra reads", "extra time"],
   ]
-  for disk in surviving_disks(both.declustered) {
+  for disk in surviving_disks(both) {
     rows.push(["{disk}"] + load_cells(both.declustered, disk) + load_cells(both.conventional, disk))
   }
 

@@ -109,7 +109,7 @@ test "a report with late reads and lost stripes has each figure in its own row" 
     Disk 2 fails during that             yes           yes
     Time to rebuild disk 2            3.972s        3.824s
     Pieces rebuilt again                  27            15
-    Survivors with extra load         4 of 4        1 of 4
+    Survivors with extra load         6 of 6        3 of 6
     Busiest one's extra time           44.9%         26.8%
     Audio reads                          195           190
     Late audio reads                      58            16
@@ -121,7 +121,9 @@ test "a report with late reads and lost stripes has each figure in its own row" 
 
               declustered              conventional
     Survivor  extra reads  extra time   extra reads  extra time
+           0           20        4.0%            51        6.8%
            1          209       43.2%           201       26.8%
+           2           57       11.5%           150       20.0%
            3          145       38.0%             0        0.0%
            4          146       38.2%             0        0.0%
            5          215       44.9%             0        0.0%
