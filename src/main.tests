@@ -292,3 +292,12 @@ test "a disk that survives only the first failure still has its extra load repor
     expect_row(report, "Survivors with extra load 4 of 4 2 of 4")
   })
 }
+
+test "a second disk that the groups don't use is shown as idle, and not as rebuilt" with scenarios {
+  // Disk 6 takes disk 5's place in the last group, since it's the first to fail.
+  with_tool(() => {
+    report = run_command("simulate 7 3 --stripes 70 --fail 6 --second 5 --after 0s").stdout
+    row = report.lines().first_where(line => line.starts_with("Time to rebuild disk 5"))
+    expect row?.words().last() == "idle"
+  })
+}
