@@ -2,7 +2,7 @@ import ./catalog
 import ./drives { Timing }
 import ./playout { LateRead, Station, Tally }
 import ./rebuild { Policy }
-import ./samples { FewStripes, Sample }
+import ./samples { FewStripes, Sample, disks_of }
 import ./simulation { Failure }
 
 const base = Scenario {
@@ -91,5 +91,23 @@ test "the report accounts for every extra read, whichever disk made it" (drawn: 
 
     busiest = loads.map(load => load.busy).max() else panic("it has disks")
     expect row_of(lines, "Busiest one's extra time")[column] == percent(busiest, outcome.elapsed)
+  }
+}
+
+test "the report calls a disk idle exactly when no stripe uses it" (drawn: Drawn) {
+  (both, lines) = drawn.simulate()
+  for column, outcome in [both.declustered, both.conventional] {
+    var used = Set<Int>()
+    for stripe in 0..outcome.layout.stripes() { used.extend(disks_of(outcome.layout, stripe)) }
+
+    for disk in 0..outcome.layout.disks {
+      cell = if outcome.repairs.any(repair => repair.disk == disk) {
+        row_of(lines, "Time to rebuild disk {disk} ")[column]
+      } else {
+        row_of(lines, "{disk} ")[2 * column]
+      }
+
+      expect (cell == "idle") == not used.has(disk)
+    }
   }
 }
