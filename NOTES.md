@@ -3,7 +3,7 @@
 ## Open questions about the spec
 - **What are conventional groups when the width doesn't divide the disk count?** They keep the same
   width, and the disks that are left over stay idle. The disk that fails first is never an idle one.
-  The second may be, and then the groups lose nothing to it and have nothing to rebuild.
+  The second may be. Then the groups lose nothing to it, and its rebuild time is shown as "idle".
 - **Where is a dead disk rebuilt?** On a blank spare that takes its place at once, and not in spare
   space on the survivors. So declustering lightens the survivors' load, and the spare sets the pace.
 - **Is a stripe lost if its piece was rebuilt, but not checkpointed?** Only if an interruption came

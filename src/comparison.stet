@@ -53,7 +53,8 @@ fn total_rows(outcome: Outcome, surviving: [Int]) -> List<(Text, Text)> {
       rows.push(("Disk {repair.disk} fails during that", if is_too_soon { "yes" } else { "no" }))
     }
 
-    rows.push(("Time to rebuild disk {repair.disk}", time_text(repair.took)))
+    took = if is_idle(outcome, repair.disk) { "idle" } else { time_text(repair.took) }
+    rows.push(("Time to rebuild disk {repair.disk}", took))
   }
 
   loads = surviving.map(disk => outcome.extra_loads[disk])
@@ -95,10 +96,12 @@ fn survivors(both: Comparison) -> Text {
 }
 
 fn load_cells(outcome: Outcome, disk: Int) -> List<Text> {
-  if outcome.layout.slots(disk) == 0 { return ["idle", "-"] }
+  if is_idle(outcome, disk) { return ["idle", "-"] }
   load = outcome.extra_loads[disk]
   [load.reads.with_commas(), percent(load.busy, outcome.elapsed)]
 }
+
+fn is_idle(outcome: Outcome, disk: Int) -> Bool { outcome.layout.slots(disk) == 0 }
 
 fn findings(name: Str, outcome: Outcome, max_listed: Int) -> Text {
   var text = "{name}: {verdict(outcome)}.\n"
