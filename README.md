@@ -37,8 +37,10 @@ a run that would last over 36,000 simulated years, and 3 if the report couldn't 
   are those of 1 MiB of CD audio on a hard disk.
 - **Playout.** Each stream plays consecutive blocks, and asks for each one `--buffer` before it's
   needed. A block on a dead disk is read from the rest of its stripe. A late block is dead air.
-- **Rebuild.** It asks for `--batch` stripes at once, writes the pieces to a spare, and is held to
-  `--rate` pieces a second. An interruption destroys what it wrote since its last checkpoint.
+- **Rebuild.** It asks for `--batch` stripes at once, and writes the pieces to a spare. A batch
+  goes at full speed, and then the next waits long enough to keep the average to `--rate` pieces a
+  second. So a lower rate makes the bursts rarer, and only a smaller batch makes them shorter. An
+  interruption destroys what it wrote since its last checkpoint.
 - **Extra load** is the reads that a survivor makes for the rebuild and in place of a dead disk. Its
   extra time is the share of the simulation that it spends on them.
 

@@ -31,7 +31,7 @@ data SimulateOptions {
   pause: Delay = 30s,                    // how long an interruption lasts
   checkpoint: Positive = 1_000,          // pieces rebuilt between checkpoints
   batch: Positive = 48,                  // stripes that the rebuild asks for at once
-  rate: Positive = 100,                  // the most pieces that it rebuilds in a second
+  rate: Positive = 100,                  // pieces a second, by waiting between batches
   streams: StreamCount = 32,             // audio streams that are playing
   block_time: Period = 6s,               // how long a block of audio plays for
   buffer: Delay = 250ms,                 // how long before it's needed a block is asked for

@@ -11,7 +11,7 @@ pub type InterruptionCount = Int where 0 <= it <= 1_000_000_000
 
 pub data Policy {
   batch: Positive,             // pieces
-  rate: Positive,              // pieces a second, at most
+  rate: Positive,              // pieces a second, by waiting between batches
   checkpoint_every: Positive,  // pieces
   interruptions: InterruptionCount,
   pause: Delay,  // how long an interruption lasts

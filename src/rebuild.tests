@@ -65,6 +65,19 @@ test "a rebuild meets every interruption, and still restores every block" (
   }
 }
 
+test "a rebuild is never more than one batch ahead of its rate" (
+  sample: Sample,
+  stripes: FewStripes,
+  batch: Few,
+  rate: Few,
+  interruptions: u8,
+) {
+  var array = Array(sample.layout(stripes))
+  rebuild = run(edit array, Policy { ..unthrottled, batch, rate, interruptions, pause: 0s })
+  pieces = array.layout.slots(0) + rebuild.redone
+  expect rebuild.due * rate >= (pieces - batch) * 1s
+}
+
 fn pieces_held(array: Array, disk: Int) -> Int {
   List
     .filled_by(array.layout.slots(disk), slot => Place { disk, slot })
