@@ -45,7 +45,8 @@ a run that would last over 36,000 simulated years, and 3 if the report couldn't 
   extra time is the share of the simulation that it spends on them.
 
 A run needs 18 bytes for each piece, so 50 million stripes of width 6 take 5 GB and half a
-minute. It also takes time for each audio read, so a huge number of streams or pauses is slow.
+minute. Nothing checks that the machine has that much, so too large a run may be killed with no
+message. It also takes time for each audio read, so a huge number of streams or pauses is slow.
 
 ## What's proved
 Most of these are claims on `compare`, in src/simulation.stet. They're about the figures that it
@@ -58,8 +59,8 @@ panics.
   gives nothing only if that piece and another of its stripe have really been wiped.
 - A failure wipes just its own disk's pieces. Rebuilding, checkpoints and interruptions never change
   what can be read.
-- The rebuilds end, however often they're interrupted. That the work before and after them ends,
-  such as finding a design, is only tested.
+- The rebuilds end, however often they're interrupted. That they meet every interruption that was
+  asked for is only tested. So is that the work around them ends, such as finding a design.
 - If only one disk fails, no stripe is lost and no read finds its audio missing. At the end, every
   piece is on its own disk as it was written, and is checkpointed.
 - If a second disk fails, the lost stripes are exactly those with one piece on it, and another on
@@ -68,9 +69,10 @@ panics.
   has got by a given time is only tested.
 - Both layouts get the same station, seed, audio library, disk timing and rebuild options. The same
   disks fail, and the second is recorded as failing when it's due, or as the first rebuild ends if
-  that's sooner.
-- Playout makes every read that's due, and counts as late exactly those that arrive after they're
-  needed. When a read is due, when it arrives and how long the gap lasts are only tested.
+  that's sooner. The second may be a disk that the conventional groups leave idle.
+- Of the audio reads that playout makes, it counts as late exactly those that arrive after they're
+  needed. That it plays for the whole of each rebuild, and that its counts are the ones in the
+  report, is only tested. So are when a read is due, when it arrives and how long the gap lasts.
 - The verdict is "the music keeps playing" exactly when some audio was read, none was late and no
   stripe was lost. After any late read, it says that the music stops.
 - Asking for a suggested size gives the suggested design, and it differs in only the disks or only
@@ -86,4 +88,5 @@ panics.
   cases worked by hand, small simulations are compared figure by figure with a plain version, in
   src/plain.tests. The timing model hasn't been compared with real disks.
 - Which disks form the conventional groups, and how parity rotates.
-- Which sizes have a design, the command line, the exit codes and the rest of the report's wording.
+- Which sizes have a design, and that it's the smallest that the families give.
+- The command line, the exit codes and the rest of the report's wording.
