@@ -1,9 +1,25 @@
 # Notes
 
 ## Open questions about the spec
+- **Should playout go on between the first rebuild and a later second failure?** That time is
+  skipped, so that a wait of years costs nothing to simulate. But streams then get no time to refill
+  their buffers, and the times of later late reads leave the wait out. On a busy array with a long
+  buffer, that can say that the music stops when it wouldn't. In `simulate 7 3 --stripes 20000
+  --interruptions 0 --streams 300 --block-time 1s --buffer 3m`, the groups play through the failure
+  of disk 0 or of disk 1, yet stop 4,251 times with `--second 1 --after 1000h`.
 - **What are conventional groups when the width doesn't divide the disk count?** They keep the same
   width, and the disks that are left over stay idle. The disk that fails first is never an idle one.
   The second may be. Then the groups lose nothing to it, and its rebuild time is shown as "idle".
+  The groups hold as many stripes on fewer disks, so each disk has more to rebuild. With 11 disks
+  and width 6, that takes nearly twice as long as in the design. Some groups could be wider instead.
+- **Should `--rate` hold within a batch?** It only sets the wait between batches, and there's none
+  after the last. So `--batch 200000 --rate 1` rebuilds a disk of 166,670 pieces in 17 minutes, and
+  not in 46 hours. Pacing each piece would make `--batch` matter much less.
+- **Should the second disk drop its queue when it fails?** It serves the reads that it was already
+  asked for, and its spare waits behind them, though the stripes are lost all the same. That's under
+  a second by default, but with `--batch 200000` a stream can wait 20 minutes for a dead disk.
+- **Should a run that's too large for memory be refused?** `--stripes` goes up to a billion, which
+  needs 108 GB at width 6. The spec sets no limit, and a fixed one would be wrong for some machines.
 - **Where is a dead disk rebuilt?** On a blank spare that takes its place at once, and not in spare
   space on the survivors. So declustering lightens the survivors' load, and the spare sets the pace.
 - **Is a stripe lost if its piece was rebuilt, but not checkpointed?** Only if an interruption came
@@ -34,14 +50,13 @@
   multiple of the width.
 - Interruptions are spaced evenly by a rebuild's progress, and each rebuild meets all of them.
 - A second failure takes a checkpoint at once. The second disk is rebuilt after the first, and its
-  rebuild time includes that wait. If it fails after the first rebuild, the time between is skipped.
+  rebuild time includes that wait.
 - With two failures, a disk that fails counts as a survivor too if it, or its spare, had any extra
   load in either layout. The two share its number and its row.
 - A failure comes before anything else at the same instant, so one at the very end of a rebuild is
   reported as during it.
 - Each layout's audio reads are counted until its own last rebuild ends.
 - A piece counts as rebuilt once all of its reads have arrived and the pieces before it are written.
-  An audio read that was asked for before its disk failed is still served.
 - A lost stripe's blocks on surviving disks can still be played. Its others play as silence, and
   count as reads of lost audio and not as late ones.
 - A lost piece is never rebuilt, so it isn't among those that are rebuilt again. But it counts as
