@@ -7,23 +7,8 @@
   buffer, that can say that the music stops when it wouldn't. In `simulate 7 3 --stripes 20000
   --interruptions 0 --streams 300 --block-time 1s --buffer 3m`, the groups play through the failure
   of disk 0 or of disk 1, yet stop 4,251 times with `--second 1 --after 1000h`.
-- **What are conventional groups when the width doesn't divide the disk count?** They keep the same
-  width, and the disks that are left over stay idle. The disk that fails first is never an idle one.
-  The second may be. Then the groups lose nothing to it, and its rebuild time is shown as "idle".
-  The groups hold as many stripes on fewer disks, so each disk has more to rebuild. With 11 disks
-  and width 6, that takes nearly twice as long as in the design. Some groups could be wider instead.
-- **Should `--rate` hold within a batch?** It only sets the wait between batches, and there's none
-  after the last. So `--batch 200000 --rate 1` rebuilds a disk of 166,670 pieces in 17 minutes, and
-  not in 46 hours. Pacing each piece would make `--batch` matter much less.
-- **Should the second disk drop its queue when it fails?** It serves the reads that it was already
-  asked for, and its spare waits behind them, though the stripes are lost all the same. That's under
-  a second by default, but with `--batch 200000` a stream can wait 20 minutes for a dead disk.
 - **Should a run that's too large for memory be refused?** `--stripes` goes up to a billion, which
   needs 108 GB at width 6. The spec sets no limit, and a fixed one would be wrong for some machines.
-- **Where is a dead disk rebuilt?** On a blank spare that takes its place at once, and not in spare
-  space on the survivors. So declustering lightens the survivors' load, and the spare sets the pace.
-- **Is a stripe lost if its piece was rebuilt, but not checkpointed?** Only if an interruption came
-  first. That destroys whatever was written to the spare since the last checkpoint.
 
 ## Rules that must always hold
 1. No stripe puts two of its pieces on one disk.
@@ -44,11 +29,22 @@
   wider each offer their nearest size, if they have one. The nearest two of those are given, with
   ties.
 - The same command line always gives the same report.
+- Conventional groups keep the design's width, and the disks that are left over stay idle. So the
+  groups hold as many stripes on fewer disks, and each disk has more to rebuild. The disk that fails
+  first is never an idle one. The second may be, and then its rebuild time is shown as "idle".
 - Each layout rounds the stripes up to whole repeats of its pattern, so the groups may have a few
   more than the design. Those few are rebuilt, but not played.
 - Parity rotates among a stripe's disks. It's exactly even only if the number of repeats is a
   multiple of the width.
+- A dead disk is rebuilt on a blank spare that takes its place at once. So declustering lightens the
+  survivors' load, and the spare sets the pace.
+- `--rate` only sets the wait between batches, and there's none after the last. So a batch that's
+  larger than the rate outruns it.
 - Interruptions are spaced evenly by a rebuild's progress, and each rebuild meets all of them.
+- An interruption destroys what was written to the spare since the last checkpoint. Until one comes,
+  those pieces count as rebuilt.
+- The second disk serves the reads that it was asked for before it failed, and its spare waits
+  behind them. That saves no stripe.
 - A second failure takes a checkpoint at once. The second disk is rebuilt after the first, and its
   rebuild time includes that wait.
 - With two failures, a disk that fails counts as a survivor too if it, or its spare, had any extra

@@ -34,7 +34,9 @@ a run that would last over 36,000 simulated years, and 3 if the report couldn't 
   complements of those. Up to 44 disks, it has every possible width up to 12.
 - **Disks.** Each serves one request at a time, in order. A request costs a transfer, and a seek
   unless its block is next or just ahead. A block holds 8 bytes of noise, but the default timings
-  are those of 1 MiB of CD audio on a hard disk.
+  are those of 1 MiB of CD audio on a hard disk. One limit of the model is that the second disk to
+  fail still serves the reads that it was asked for before it failed. That takes under a second by
+  default, but with `--batch 200000` a stream can wait 20 minutes for a dead disk.
 - **Playout.** Each stream plays consecutive blocks, and asks for each one `--buffer` before it's
   needed. A block on a dead disk is read from the rest of its stripe. A late block is dead air.
 - **Rebuild.** It asks for `--batch` stripes at once, and writes the pieces to a spare. A batch
