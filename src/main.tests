@@ -301,3 +301,167 @@ test "a second disk that the groups don't use is shown as idle, and not as rebui
     expect row?.words().last() == "idle"
   })
 }
+
+test "a short wait between failures is played, and its late reads are listed" with scenarios {
+  arguments = "simulate 4 2 --stripes 60 --interruptions 0 --streams 12 --block-time 1s "
+    + "--buffer 15ms --second 2 --after 30s --all"
+  stdout = """
+    Design for 4 disks and width 2: every set of disks.
+    It has 6 blocks. Each disk is in 3, and each pair of disks in 1.
+    Declustered: each pair of disks shares 10 stripes.
+    Conventional: 2 groups of 2 disks.
+    Disk 0 fails, and disk 2 fails 30.000s later, with 12 streams playing. A rebuild meets 0 interruptions.
+
+                                 declustered  conventional
+    Stripes                               60            60
+    Time to rebuild disk 0             194ms         216ms
+    Disk 2 fails during that              no            no
+    Time to rebuild disk 2             210ms         210ms
+    Pieces rebuilt again                   0             0
+    Survivors with extra load         4 of 4        2 of 4
+    Busiest one's extra time           66.5%         44.1%
+    Audio reads                          362           362
+    Late audio reads                       4             2
+    Late with no failure                   1             0
+    Reads of lost audio                    0             0
+    Stripes lost                           0             0
+    Blocks lost                            0             0
+    Blocks read back as written           60            60
+
+              declustered              conventional
+    Survivor  extra reads  extra time   extra reads  extra time
+           0           10       31.6%             0        0.0%
+           1           20       66.5%            30       42.3%
+           2           10       33.5%             0        0.0%
+           3           20       65.1%            30       44.1%
+
+    Declustered: the music stops 4 times, for up to 75.226ms.
+      At 78.774ms, stream 9 waits 75.226ms.
+      At 158.572ms, stream 2 waits 49.428ms.
+      At 2.511s, stream 10 waits 7.886ms.
+      At 30.208s, stream 2 waits 16ms.
+
+    Conventional: the music stops 2 times, for up to 43.428ms.
+      At 78.774ms, stream 9 waits 1.226ms.
+      At 30.158s, stream 2 waits 43.428ms.
+
+    """
+  with_tool(() => { expect run_command(arguments) == CommandResult { stdout } })
+}
+
+test "an hour of a long wait is played, and the times after it include the rest" with scenarios {
+  arguments = "simulate 4 2 --stripes 600 --interruptions 0 --streams 6 --block-time 1s "
+    + "--buffer 120ms --second 2 --after 100000h --all"
+  stdout = """
+    Design for 4 disks and width 2: every set of disks.
+    It has 6 blocks. Each disk is in 3, and each pair of disks in 1.
+    Declustered: each pair of disks shares 100 stripes.
+    Conventional: 2 groups of 2 disks.
+    Disk 0 fails, and disk 2 fails 100000h00m00s later, with 6 streams playing. A rebuild meets 0 interruptions.
+
+                                 declustered  conventional
+    Stripes                              600           600
+    Time to rebuild disk 0            2.974s        2.966s
+    Disk 2 fails during that              no            no
+    Time to rebuild disk 2            2.974s        2.982s
+    Pieces rebuilt again                   0             0
+    Survivors with extra load         4 of 4        2 of 4
+    Busiest one's extra time           47.3%         31.8%
+    Audio reads                       21,635        21,635
+    Late audio reads                       4             6
+    Late with no failure                   0             0
+    Reads of lost audio                    0             0
+    Stripes lost                           0             0
+    Blocks lost                            0             0
+    Blocks read back as written          600           600
+
+              declustered              conventional
+    Survivor  extra reads  extra time   extra reads  extra time
+           0          102       24.0%             0        0.0%
+           1          201       47.3%           302       31.3%
+           2          101       23.8%             0        0.0%
+           3          201       47.2%           303       31.8%
+
+    Declustered: the music stops 4 times, for up to 80.782ms.
+      At 640.436ms, stream 0 waits 77.564ms.
+      At 671.709ms, stream 4 waits 46.291ms.
+      At 2.077s, stream 5 waits 80.782ms.
+      At 100000h00m00s, stream 5 waits 54ms.
+
+    Conventional: the music stops 6 times, for up to 174.816ms.
+      At 263.572ms, stream 2 waits 38.428ms.
+      At 671.709ms, stream 4 waits 118.291ms.
+      At 1.640s, stream 0 waits 101.564ms.
+      At 2.077s, stream 5 waits 152.782ms.
+      At 100000h00m00s, stream 5 waits 46ms.
+      At 100000h00m02s, stream 3 waits 174.816ms.
+
+    """
+  with_tool(() => { expect run_command(arguments) == CommandResult { stdout } })
+}
+
+test "a second failure during the first rebuild has no wait before it" with scenarios {
+  arguments = "simulate 7 3 --stripes 70 --streams 4 --second 1 --after 40s"
+  stdout = """
+    Design for 7 disks and width 3: a projective plane.
+    It has 7 blocks. Each disk is in 3, and each pair of disks in 1.
+    Declustered: each pair of disks shares 10 stripes.
+    Conventional: 2 groups of 3 disks, and 1 left idle.
+    Disk 0 fails, and disk 1 fails 40.000s later, with 4 streams playing. A rebuild meets 3 interruptions.
+
+                                 declustered  conventional
+    Stripes                               70            70
+    Time to rebuild disk 0             1m30s         1m30s
+    Disk 1 fails during that             yes           yes
+    Time to rebuild disk 1             2m20s         2m20s
+    Pieces rebuilt again                  66            25
+    Survivors with extra load         6 of 6        2 of 6
+    Busiest one's extra time            0.7%          0.3%
+    Audio reads                          121           120
+    Late audio reads                       0             0
+    Late with no failure                   0             0
+    Reads of lost audio                   12            31
+    Stripes lost                          10            35
+    Blocks lost                           13            46
+    Blocks read back as written          127            94
+
+              declustered              conventional
+    Survivor  extra reads  extra time   extra reads  extra time
+           1           20        0.2%            74        0.3%
+           2           89        0.7%            74        0.3%
+           3           20        0.2%             0        0.0%
+           4           89        0.7%             0        0.0%
+           5           87        0.7%             0        0.0%
+           6           87        0.7%          idle           -
+
+    Declustered: 10 stripes are lost.
+      Stripe 4 is lost.
+      Stripe 11 is lost.
+      Stripe 18 is lost.
+      Stripe 25 is lost.
+      Stripe 32 is lost.
+      --all lists 5 more.
+
+    Conventional: 35 stripes are lost.
+      Stripe 0 is lost.
+      Stripe 2 is lost.
+      Stripe 4 is lost.
+      Stripe 6 is lost.
+      Stripe 8 is lost.
+      --all lists 30 more.
+
+    """
+  with_tool(() => { expect run_command(arguments) == CommandResult { stdout } })
+}
+
+test "skipped time counts toward the limit on a run's length" with scenarios {
+  // 36,000 years are 315,360,000 hours.
+  arguments = "simulate 7 3 --stripes 7 --streams 1 --second 1 --after"
+  with_tool(() => {
+    expect run_command("{arguments} 315359999h").exit_code == 0
+    for after in ["315360000h", "316000000h"] {
+      result = run_command("{arguments} {after}")
+      expect result.exit_code == 2 and result.stdout == "" and result.stderr.contains("36000 years")
+    }
+  })
+}
