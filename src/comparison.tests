@@ -90,7 +90,9 @@ test "the report accounts for every extra read, whichever disk made it" (drawn: 
     expect loaded == "{loads.count(load => load.reads > 0)} of {disk_rows.size}"
 
     busiest = loads.map(load => load.busy).max() else panic("it has disks")
-    expect row_of(lines, "Busiest one's extra time")[column] == percent(busiest, outcome.elapsed)
+    wait = max((outcome.repairs.get(1)?.failed_at else 0s) - outcome.repairs[0].took, 0s)
+    share = percent(busiest, outcome.elapsed - wait)
+    expect row_of(lines, "Busiest one's extra time")[column] == share
   }
 }
 

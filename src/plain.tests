@@ -36,6 +36,7 @@ type Model {
   disks: List<Disk>,
   streams: List<Stream>,
   now: Duration = 0s,
+  skipped: Duration = 0s,
   done: Int = 0,            // slots of the disk that's being rebuilt
   unsaved: List<Int> = [],  // the stripes that were passed since the last checkpoint
   figures: Figures,
@@ -45,16 +46,20 @@ pub fn figures(layout: Layout, scenario: Scenario, library_blocks: Int) -> Figur
   var model = Model(layout, scenario, library_blocks)
   model.fail_once(scenario.failed_disk)
   model.rebuild(scenario.failed_disk)
+  rebuilt_in_time = copy model.figures.rebuilt_in_time  // A failure from here on isn't during it.
   if scenario.second_failure is some(second) {
+    model.wait_until(min(second.at, model.now + scenario.max_played_wait))
+    if model.now < second.at { model.skip_to(second.at) }
     model.fail_once(second.disk)
     model.rebuild(second.disk)
   }
 
   var healthy = Model(layout, Scenario { ..scenario, second_failure: none }, library_blocks)
-  healthy.wait_until(model.now)
+  healthy.wait_until(model.now - model.skipped)
   Figures {
     ..model.figures,
-    elapsed: max(model.now, model.figures.elapsed),
+    rebuilt_in_time,
+    elapsed: max(model.now, model.disks.map(disk => disk.free_at).max() else 0s),
     late_without_failure: healthy.figures.playout.late,
     lost_stripes: numbers(layout.stripes()).filter(stripe => model.is_lost(stripe)),
     intact_blocks: numbers(layout.audio_blocks()).count(block => model.can_read(block)),
@@ -113,6 +118,17 @@ fn Model.wait_until(edit self, time: Duration) {
     }
 
     @now += 1us
+  }
+}
+
+// The streams and disks stay as they stand, so whatever they were going to do is put off.
+fn Model.skip_to(edit self, time: Duration) {
+  @skipped = time - @now
+  @now = time
+  for edit disk in @disks { disk.free_at += @skipped }
+  for edit stream in @streams {
+    stream.ask_at += @skipped
+    stream.needed_at += @skipped
   }
 }
 
@@ -231,6 +247,5 @@ fn Model.access(edit self, disk: Int, stripe: Int, is_extra: Bool) -> Duration {
 fn Model.work(edit self, disk: Int, cost: Duration) -> Duration {
   done_at = max(@disks[disk].free_at, @now) + cost
   @disks[disk].free_at = done_at
-  @figures.elapsed = max(@figures.elapsed, done_at)
   done_at
 }

@@ -6,7 +6,7 @@ import ./array {
 }
 import ./audio
 import ./design { Design }
-import ./drives { Drives, ExtraLoad, Timing }
+import ./drives { Delay, Drives, ExtraLoad, Timing }
 import ./layout { Layout, StripeCount }
 import ./playout { Playout, Station, Tally }
 import ./rebuild { Policy, Rebuild }
@@ -20,6 +20,8 @@ pub data Scenario {
   policy: Policy,
   failed_disk: Int,  // It fails at time 0.
   second_failure: Failure? = none,
+  // Of the wait between the first rebuild and a later failure, the rest is skipped.
+  max_played_wait: Delay = 1h,
   max_listed: Int,  // late reads to keep the details of
 } where second_failure?.disk != failed_disk
 
@@ -81,13 +83,13 @@ pub spec fn loses_just_what_it_must(outcome: Outcome, first: Int, second: Int) -
     and outcome.intact_blocks == failures.spared_blocks(layout)
 }
 
-// The second disk fails when it's due, or as the first rebuild ends if that's sooner.
+// The second disk fails when it's due, however long after the first rebuild that is.
 pub spec fn meets_each_failure(repairs: [Repair], scenario: Scenario) -> Bool {
   repairs.size == 1 + Int(scenario.second_failure is not none)
     and repairs[0].disk == scenario.failed_disk
     and repairs[0].failed_at == 0s
     and if scenario.second_failure is some(second) {
-      repairs[1].disk == second.disk and repairs[1].failed_at == min(second.at, repairs[0].took)
+      repairs[1].disk == second.disk and repairs[1].failed_at == second.at
     }
 }
 

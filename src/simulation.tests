@@ -93,11 +93,48 @@ test "a second failure during a pause also loses what the interruption threw awa
   expect outcome.playout.missing > 0
 }
 
-test "a second failure after the rebuild loses nothing, and the wait for it is skipped" {
+test "a second failure after the rebuild loses nothing, and the wait is in neither rebuild's time" {
   scenario = Scenario { ..base, second_failure: Failure { disk: 1, at: 1000h } }
   outcome = compare(design_for(7, 3), scenario).declustered
   expect outcome.lost_stripes.is_empty() and outcome.repairs.size == 2
-  expect outcome.repairs.all(repair => 2s < repair.took < 4s) and outcome.elapsed < 8s
+  expect outcome.repairs.all(repair => 2s < repair.took < 4s)
+  expect 1000h < outcome.elapsed < 1000h + 4s
+}
+
+// Each rebuild pauses for a few blocks, and is over in six minutes. The second failure comes later.
+fn far_apart(minutes: u8, buffer: Delay) -> Scenario {
+  Scenario {
+    ..base,
+    stripes: 12,
+    station: Station { streams: 1, block_time: 1m, buffer, seed: 1 },
+    policy: Policy { ..base.policy, interruptions: 1, pause: 5m },
+    second_failure: Failure { disk: 1, at: 6m + Int(minutes) * 1m },
+  }
+}
+
+test "a stream plays through both rebuilds, and up to an hour between them" (
+  sample: Sample,
+  minutes: u8,
+) {
+  both = compare(design_for(sample.disks, sample.width), far_apart(minutes, buffer: 10s))
+  for outcome in [both.declustered, both.conventional] {
+    wait = 6m + Int(minutes) * 1m - outcome.repairs[0].took
+    played = outcome.repairs[0].took + min(wait, 1h) + outcome.repairs[1].took
+    expect played / 1m <= outcome.playout.reads <= played / 1m + 1
+    expect outcome.playout.late == 0
+  }
+}
+
+test "a late read is listed at a time when the station was playing" (sample: Sample, minutes: u8) {
+  // With no buffer, every read is late, and is needed just as it's asked for.
+  both = compare(design_for(sample.disks, sample.width), far_apart(minutes, buffer: 0s))
+  failed_at = 6m + Int(minutes) * 1m
+  for outcome in [both.declustered, both.conventional] {
+    times = outcome.playout.first_late.map(read => read.needed_at)
+    expect times.size == outcome.playout.reads and times.is_sorted()
+    expect not times.any(time => outcome.repairs[0].took + 1h <= time < failed_at)
+    expect 4 <= times.count(time => time >= failed_at) <= 6
+  }
 }
 
 fn figures_of(outcome: Outcome) -> Figures {
@@ -136,7 +173,8 @@ test "every figure is that of a plain version" (
   station: (Tiny, Few, Few, Int),
   policy: (Tiny, Few, Tiny, Tiny, Few),
   first: u8,
-  second: (u8, u8)?,
+  second: (u8, u8, Bool)?,
+  max_played_wait: u8,
   max_listed: Few,
 ) {
   failed_disk = Int(first) % sample.disks
@@ -157,10 +195,11 @@ test "every figure is that of a plain version" (
       pause: (policy.4 - 1) * 1us,
     },
     failed_disk,
-    second_failure: second.map(((further, micros)) => Failure {
+    second_failure: second.map(((further, micros, is_far)) => Failure {
       disk: (failed_disk + 1 + Int(further) % (sample.disks - 1)) % sample.disks,
-      at: Int(micros) * 1us,
+      at: Int(micros) * if is_far { 20us } else { 1us },
     }),
+    max_played_wait: Int(max_played_wait) * 1us,
     max_listed,
   }
 
@@ -200,13 +239,17 @@ test "with no buffer, every read would be late with no failure too" {
 test "a second failure at any instant gives the plain version's figures" {
   design = design_for(7, 3)
   timing = Timing { ..busy.timing, seek: each(0us, 3us) }
-  last = 200  // This is after both rebuilds.
+  max_played_wait = 20us
+  last = 200  // This is after both layouts' first rebuilds, and the waits that are played.
   for micros in 0..=last {
     second_failure = Failure { disk: 1, at: micros * 1us }
-    both = compare_with_plain(design, Scenario { ..busy, timing, second_failure })
+    both = compare_with_plain(design, Scenario { ..busy, timing, second_failure, max_played_wait })
     for outcome in [both.declustered, both.conventional] {
       expect outcome.lost_stripes.is_empty() or outcome.rebuilt_in_time is not none
-      if micros == last { expect outcome.rebuilt_in_time is none }
+      if micros == last {
+        expect outcome.rebuilt_in_time is none
+        expect outcome.repairs[0].took + max_played_wait < second_failure.at
+      }
     }
   }
 }
