@@ -1,12 +1,11 @@
 # Notes
 
 ## Open questions about the spec
-- **Should playout go on between the first rebuild and a later second failure?** That time is
-  skipped, so that a wait of years costs nothing to simulate. But streams then get no time to refill
-  their buffers, and the times of later late reads leave the wait out. On a busy array with a long
-  buffer, that can say that the music stops when it wouldn't. In `simulate 7 3 --stripes 20000
-  --interruptions 0 --streams 300 --block-time 1s --buffer 3m`, the groups play through the failure
-  of disk 0 or of disk 1, yet stop 4,251 times with `--second 1 --after 1000h`.
+- **Should extra work that's finished during the wait between failures count?** A read that's asked
+  for just before the first rebuild ends may be served in the wait. It counts as extra load, but the
+  wait isn't in the time that it's a share of. So a tiny run on slow disks can show over 100%, such
+  as 104.9% for the groups in `simulate 3 2 --stripes 1 --interruptions 0 --transfer 1s
+  --block-time 1m --seed 589 --second 2 --after 1000h`.
 - **Should a run that's too large for memory be refused?** `--stripes` goes up to a billion, which
   needs 108 GB at width 6. The spec sets no limit, and a fixed one would be wrong for some machines.
 
@@ -17,8 +16,10 @@
    interrupted.
 4. If a second disk fails too soon, exactly the stripes that can't be recovered are reported lost.
    A read never returns the wrong audio.
-5. Every late audio read is counted, and both layouts face the same playout and the same failures.
+5. Every late audio read is counted, also between two failures, and both layouts face the same
+   playout and the same failures.
 6. A size that's suggested can really be built.
+7. A second failure after the first rebuild has ended loses no stripe.
 
 ## Other rules
 - There are 3 to 256 disks, numbered from 0, since a disk's number is one byte. `simulate --help`
@@ -45,13 +46,18 @@
   those pieces count as rebuilt.
 - The second disk serves the reads that it was asked for before it failed, and its spare waits
   behind them. That saves no stripe.
-- A second failure takes a checkpoint at once. The second disk is rebuilt after the first, and its
-  rebuild time includes that wait.
+- A second failure takes a checkpoint at once. If it comes during the first rebuild, the second disk
+  is rebuilt after that, and its rebuild time includes the delay.
 - With two failures, a disk that fails counts as a survivor too if it, or its spare, had any extra
   load in either layout. The two share its number and its row.
 - A failure comes before anything else at the same instant, so one at the very end of a rebuild is
   reported as during it.
-- Each layout's audio reads are counted until its own last rebuild ends.
+- Each layout's audio reads are counted until its own last rebuild ends. Its wait for a later
+  second failure starts when its own first rebuild ends, so the two may skip different times.
+- A late read is listed at the time when it was needed, counted from the first failure. That
+  includes the skipped time only if the read was asked for after the skip.
+- "Late with no failure" plays for as long as that layout did, with the played wait and without the
+  skipped time.
 - A piece counts as rebuilt once all of its reads have arrived and the pieces before it are written.
 - A lost stripe's blocks on surviving disks can still be played. Its others play as silence, and
   count as reads of lost audio and not as late ones.

@@ -26,7 +26,8 @@ Part of the report of `simulate 36 6`:
     Conventional: the music stops 47 times, for up to 57.381ms.
 
 It exits with 0 after any report, 1 if it has no design for the size, 2 for a bad command line or
-a run that would last over 36,000 simulated years, and 3 if the report couldn't be written.
+a run that would last over 36,000 simulated years, counting any that are skipped, and 3 if the
+report couldn't be written.
 
 ## The model
 - **Designs.** It takes the smallest that it can get from projective planes, complete designs,
@@ -43,8 +44,12 @@ a run that would last over 36,000 simulated years, and 3 if the report couldn't 
   goes at full speed, and then the next waits long enough to keep the average to `--rate` pieces a
   second. So a lower rate makes the bursts rarer, and only a smaller batch makes them shorter. An
   interruption destroys what it wrote since its last checkpoint.
+- **Between failures.** If the first rebuild ends before the second disk fails, the station plays on
+  through the wait, for one hour at most, and those reads count like any others. The rest of the
+  wait is skipped, with the streams and disks as they stand. The wait is in neither rebuild's time.
 - **Extra load** is the reads that a survivor makes for the rebuild and in place of a dead disk. Its
-  extra time is the share of the simulation that it spends on them.
+  extra time is the share of the simulation that it spends on them, leaving out any wait between
+  failures.
 
 A run needs 18 bytes for each piece, so 50 million stripes of width 6 take 5 GB and half a
 minute. Nothing checks that the machine has that much, so too large a run may be killed with no
@@ -70,11 +75,12 @@ panics.
   its disk as it was written, and the count of blocks that read back is exact. How far the rebuild
   has got by a given time is only tested.
 - Both layouts get the same station, seed, audio library, disk timing and rebuild options. The same
-  disks fail, and the second is recorded as failing when it's due, or as the first rebuild ends if
-  that's sooner. The second may be a disk that the conventional groups leave idle.
+  disks fail, and the second is recorded as failing when it's due. The second may be a disk that the
+  conventional groups leave idle.
 - Of the audio reads that playout makes, it counts as late exactly those that arrive after they're
-  needed. That it plays for the whole of each rebuild, and that its counts are the ones in the
-  report, is only tested. So are when a read is due, when it arrives and how long the gap lasts.
+  needed. That it plays for the whole of each rebuild and for up to an hour between them, and that
+  its counts are the ones in the report, is only tested. So are when a read is due, when it arrives
+  and how long the gap lasts.
 - The verdict is "the music keeps playing" exactly when some audio was read, none was late and no
   stripe was lost. After any late read, it says that the music stops.
 - Asking for a suggested size gives the suggested design, and it differs in only the disks or only

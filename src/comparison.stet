@@ -62,7 +62,7 @@ fn total_rows(outcome: Outcome, surviving: [Int]) -> List<(Text, Text)> {
   rows.append([
     ("Pieces rebuilt again", outcome.repairs.sum(repair => repair.redone).with_commas()),
     ("Survivors with extra load", "{loads.count(load => load.reads > 0)} of {loads.size}"),
-    ("Busiest one's extra time", percent(busiest, outcome.elapsed)),
+    ("Busiest one's extra time", percent(busiest, outcome.elapsed_without_wait())),
     ("Audio reads", outcome.playout.reads.with_commas()),
     ("Late audio reads", outcome.playout.late.with_commas()),
     ("Late with no failure", outcome.late_without_failure.with_commas()),
@@ -98,7 +98,7 @@ fn survivors(both: Comparison) -> Text {
 fn load_cells(outcome: Outcome, disk: Int) -> List<Text> {
   if is_idle(outcome, disk) { return ["idle", "-"] }
   load = outcome.extra_loads[disk]
-  [load.reads.with_commas(), percent(load.busy, outcome.elapsed)]
+  [load.reads.with_commas(), percent(load.busy, outcome.elapsed_without_wait())]
 }
 
 fn is_idle(outcome: Outcome, disk: Int) -> Bool { outcome.layout.slots(disk) == 0 }

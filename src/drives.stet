@@ -1,5 +1,5 @@
 // How long the disks take. Each serves one request at a time, in the order that they came. A time
-// is a Duration since the simulation began.
+// is a Duration since the simulation began, less any time that it has skipped.
 import ./layout { Layout, Piece, Place }
 
 pub type Delay = Duration where 0s <= it <= 24h

@@ -14,6 +14,7 @@ pub data Station {
   seed: Int,           // chooses where and when each stream starts
 }
 
+// `needed_at` includes any time that was skipped before the read was asked for.
 pub data LateRead { stream: Int, needed_at: Duration, late_by: Duration }
 
 pub data Tally {
@@ -34,6 +35,7 @@ pub type Playout {
   max_listed: Int,      // An overloaded array can have too many late reads to keep.
   requests: Heap<Request>,
   pub readonly tally: Tally = Tally {},
+  pub readonly skipped: Duration = 0s,  // The streams' and the disks' own times leave this out.
   history: ProofOnly<List<Read>> = proof_only([]),
 }
   // No stream is dropped, and the earliest request is served first.
@@ -80,6 +82,9 @@ pub fn Playout.run_until(edit self, end: Duration, array: Array, edit drives: Dr
   }
 }
 
+// Lets time go by, with the streams as they stand.
+pub fn Playout.skip(edit self, time: Duration) { @skipped += time }
+
 spec fn time_left(request: Request) -> Int {
   max((end_of_clock + 24h).micros() - request.needed_at.micros(), 0)
 }
@@ -105,7 +110,7 @@ fn Playout.serve(edit self, request: Request, array: Array, edit drives: Drives)
     if @tally.first_late.size < @max_listed {
       @tally.first_late.push(LateRead {
         stream: request.stream,
-        needed_at: request.needed_at,
+        needed_at: request.needed_at + @skipped,
         late_by,
       })
     }

@@ -37,13 +37,19 @@ pub data Outcome {
   repairs: List<Repair>,
   // If a second disk failed during the first one's rebuild, how many slots that had rebuilt.
   rebuilt_in_time: Int?,
-  elapsed: Duration,
+  elapsed: Duration,  // including any wait between the rebuilds, whether played or skipped
   extra_loads: List<ExtraLoad>,
   playout: Tally,
-  late_without_failure: Int,  // in the same playout, for the same time
+  late_without_failure: Int,  // in the same playout, for as long as it was played
   lost_stripes: List<Int>,
   intact_blocks: Int,
   array: ProofOnly<Array>,  // as the simulation left it
+}
+
+// Leaves out any wait between the end of the first rebuild and the second failure.
+pub fn Outcome.elapsed_without_wait(self) -> Duration {
+  [first, second] = @repairs else return @elapsed
+  @elapsed - max(second.failed_at - first.took, 0s)
 }
 
 pub data Comparison { declustered: Outcome, conventional: Outcome }
@@ -160,7 +166,7 @@ fn simulate_layout(take layout: Layout, scenario: Scenario, library_blocks: Int)
   Outcome {
     repairs,
     rebuilt_in_time: world.rebuilt_in_time,
-    elapsed: max(world.now, world.drives.idle_at()),
+    elapsed: max(world.now, world.drives.idle_at()) + world.playout.skipped,
     extra_loads: world.drives.extra_loads(),
     playout: world.playout.tally,
     late_without_failure: late_without_failure(layout, scenario, library_blocks, world.now),
@@ -206,7 +212,7 @@ type World {
   array: Array,
   drives: Drives,
   playout: Playout,
-  now: Duration = 0s,
+  now: Duration = 0s,  // This leaves out the time that the playout has skipped.
   coming_failure: Failure? = none,
   rebuilt_in_time: Int? = none,
 }
@@ -250,14 +256,18 @@ fn World.run(edit self, scenario: Scenario) -> List<Repair> {
     return [first_repair]
   }
 
-  // If the second failure is still to come, the healthy time until then is skipped.
-  if @coming_failure is not none { @fail_second_disk(first, second.disk) }
+  // The station plays on, so that its buffers can refill. Playing for years would take too long.
+  if @coming_failure is not none {
+    @advance_to(min(second.at, @now + scenario.max_played_wait))
+    @playout.skip(second.at - @now)
+    @fail_second_disk(first, second.disk)
+  }
 
   spec failures = double_failure(@array.layout, first, @rebuilt_in_time, second.disk)
   spec before = @array
   prove before.has_suffered(failures) and before.is_rebuilt(first)
 
-  second_repair = @repair(Failure { ..second, at: min(second.at, @now) }, scenario.policy)
+  second_repair = @repair(second, scenario.policy)
   proof rebuilding_destroys_no_more(before, @array, second.disk)
   proof two_rebuilds_recover_the_rest(@array, failures)
   proof spared_blocks_are_readable(@array, failures)
@@ -313,7 +323,7 @@ fn World.repair(edit self, failure: Failure, policy: Policy) -> Repair {
   Repair {
     disk: failure.disk,
     failed_at: failure.at,
-    took: @now - failure.at,
+    took: @now + @playout.skipped - failure.at,
     redone: rebuild.redone,
   }
 }
