@@ -74,6 +74,7 @@ panics.
   the part of the first disk that wasn't rebuilt yet. Those pieces end up wiped, every other is on
   its disk as it was written, and the count of blocks that read back is exact. How far the rebuild
   has got by a given time is only tested.
+- A second failure after the first rebuild has ended loses no stripe.
 - Both layouts get the same station, seed, audio library, disk timing and rebuild options. The same
   disks fail, and the second is recorded as failing when it's due. The second may be a disk that the
   conventional groups leave idle.

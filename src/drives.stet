@@ -41,6 +41,8 @@ pub fn Drives.read_rest_of_stripe(
   piece: Piece,
   now: Duration,
 ) -> Duration {
+  claim result >= now
+
   var done = now
   for position in 0..layout.width {
     if position == piece.position { continue }

@@ -37,6 +37,7 @@ pub fn Rebuild.step(edit self, edit array: Array, edit drives: Drives) {
   claim @disk == old @disk and array.layout == (old array).layout
   claim if (old array).is_whole_except(@disk) { array.is_whole_except(@disk) }
   claim array.has_same_losses(old array) and array.differs_only_on(@disk, old array)
+  claim @due >= old @due
   claim 0 <= @steps_left(array) < (old self).steps_left(old array)
 
   if @is_interruption_due(array) {
@@ -75,10 +76,14 @@ fn Rebuild.interrupt(edit self, edit array: Array) {
 }
 
 fn Rebuild.start_batch(edit self, array: Array, edit drives: Drives) {
+  proved require @arrivals.is_empty()
+
   now = @due
   first = array.filled(@disk)
   size = min(@policy.batch, array.layout.slots(@disk) - first)
   for slot in first..first + size {
+    invariant every arrival in @arrivals.items() { arrival >= now }
+
     piece = array.layout.piece_at(Place { disk: @disk, slot })
     is_lost = array.is_lost(piece.stripe)
     @arrivals.push_back(

@@ -1,8 +1,8 @@
 // Runs the playout and the rebuilds together, from the first failure until no disk is missing.
 import ./array {
-  Array, DoubleFailure, one_failure_loses_nothing, one_rebuild_makes_it_whole,
-  rebuilding_destroys_no_more, second_failure_destroys, spared_blocks_are_readable,
-  two_rebuilds_recover_the_rest,
+  Array, DoubleFailure, one_disk_ruins_nothing, one_failure_loses_nothing,
+  one_rebuild_makes_it_whole, rebuilding_destroys_no_more, second_failure_destroys,
+  spared_blocks_are_readable, two_rebuilds_recover_the_rest,
 }
 import ./audio
 import ./design { Design }
@@ -118,6 +118,13 @@ pub fn compare(design: Design, scenario: Scenario) -> Comparison {
       and loses_just_what_it_must(result.conventional, scenario.failed_disk, second.disk)
   }
 
+  // A second failure after the first rebuild has ended loses no stripe.
+  claim every outcome in [result.declustered, result.conventional] {
+    if scenario.second_failure is some(second) and second.at > outcome.repairs[0].took {
+      outcome.lost_stripes.is_empty()
+    }
+  }
+
   // Both layouts face the same playout, on the same disks, with the same failures and throttle.
   claim before Playout.new(station, blocks, _) {
     station == scenario.station and blocks == repeats * design.blocks.size * (design.width - 1)
@@ -148,6 +155,11 @@ fn simulate_layout(take layout: Layout, scenario: Scenario, library_blocks: Int)
     loses_just_what_it_must(result, scenario.failed_disk, second.disk)
   }
 
+  claim meets_each_failure(result.repairs, scenario)
+  claim if scenario.second_failure is some(second) and second.at > result.repairs[0].took {
+    result.lost_stripes.is_empty()
+  }
+
   var world = World(layout, scenario, library_blocks)
   repairs = world.run(scenario)
   prove every stripe in 0..layout.stripes() {
@@ -161,6 +173,15 @@ fn simulate_layout(take layout: Layout, scenario: Scenario, library_blocks: Int)
   lost_stripes = world.array.lost_stripes()
   prove if lost_stripes.size > 0 {
     0 <= lost_stripes[0] < layout.stripes() and world.array.lacks_two(lost_stripes[0])
+  }
+
+  prove if scenario.second_failure is not none and world.rebuilt_in_time is none {
+    lost_stripes.is_empty()
+  } by {
+    if scenario.second_failure is some(second) {
+      failures = double_failure(layout, scenario.failed_disk, none, second.disk)
+      one_disk_ruins_nothing(layout, failures)
+    }
   }
 
   Outcome {
@@ -219,7 +240,7 @@ type World {
 
 fn World.new(layout: Layout, scenario: Scenario, library_blocks: Int) -> World {
   claim result.array.layout == layout and result.playout.tally.missing == 0
-  claim result.array.is_whole_except(scenario.failed_disk)
+  claim result.array.is_whole_except(scenario.failed_disk) and result.playout.skipped == 0s
 
   World {
     array: Array(layout),
@@ -231,6 +252,7 @@ fn World.new(layout: Layout, scenario: Scenario, library_blocks: Int) -> World {
 // Fails the scenario's disks, and plays on until they're rebuilt.
 fn World.run(edit self, scenario: Scenario) -> List<Repair> {
   proved require @array.is_whole_except(scenario.failed_disk) and @rebuilt_in_time is none
+  proved require @playout.skipped == 0s
   claim terminates
   claim @array.layout == old @array.layout and 0 <= scenario.failed_disk < @array.layout.disks
   claim if scenario.second_failure is some(second) {
@@ -246,6 +268,9 @@ fn World.run(edit self, scenario: Scenario) -> List<Repair> {
   }
 
   claim meets_each_failure(result, scenario)
+  claim if scenario.second_failure is some(second) {
+    (@rebuilt_in_time is none) == (second.at > result[0].took)
+  }
 
   first = scenario.failed_disk
   @array.fail_disk(first)
@@ -295,12 +320,19 @@ fn World.repair(edit self, failure: Failure, policy: Policy) -> Repair {
   }
 
   claim @has_only_rebuilt(failure.disk, old self)
+  claim @playout.skipped == old @playout.skipped
+  claim result.took == @now + @playout.skipped - failure.at
+  claim if old @coming_failure is some(second) { (@coming_failure is none) == (second.at <= @now) }
 
   var rebuild = Rebuild(failure.disk, policy, @now)
   loop {
     decreases (Int(@coming_failure is not none), rebuild.steps_left(@array))
     invariant rebuild.disk == failure.disk and @array.layout == old @array.layout
     invariant @has_only_rebuilt(failure.disk, old self)
+    invariant if old @coming_failure is some(second) and @coming_failure is none {
+      second.at <= rebuild.due
+    }
+
     invariant if old @coming_failure is none and (old @array).is_whole_except(failure.disk) {
       @playout.tally.missing == old @playout.tally.missing
     }
@@ -347,6 +379,7 @@ spec fn World.has_only_rebuilt(self, disk: Int, start: World) -> Bool {
 
 fn World.advance_to(edit self, time: Duration) {
   claim identical(self, World { ..old self, playout: @playout, drives: @drives, now: time })
+  claim @playout.skipped == old @playout.skipped
   claim if @array.lacks_one_disk_at_most() { @playout.tally.missing == old @playout.tally.missing }
 
   @playout.run_until(time, @array, edit @drives)
