@@ -152,19 +152,4 @@ pub proof fn two_rebuilds_recover_the_rest(array: Array, failures: DoubleFailure
 pub proof fn one_disk_ruins_nothing(layout: Layout, failures: DoubleFailure) {
   require 0 <= failures.first < layout.disks, failures.rebuilt == layout.slots(failures.first)
   claim every stripe in 0..layout.stripes() { not failures.ruins(layout, stripe) }
-
-  prove every stripe in 0..layout.stripes() {
-    every a in 0..layout.width {
-      every b in 0..a {
-        not (failures.takes(layout.place(Piece { stripe, position: a }))
-          and failures.takes(layout.place(Piece { stripe, position: b })))
-      }
-    }
-  } by {
-    pieces_are_on_different_disks(
-      layout,
-      Piece { stripe, position: a },
-      Piece { stripe, position: b },
-    )
-  }
 }
