@@ -465,3 +465,20 @@ test "skipped time counts toward the limit on a run's length" with scenarios {
     }
   })
 }
+
+test "a run that's too large is refused before a design is sought, with the most it can be"
+    with scenarios {
+  // There's no design for 36 disks and width 18.
+  cases = [
+    ("36 18 --stripes 1000000000", "27777777"),
+    ("36 6 --stripes 83333334", "83333333"),
+    ("36 6 --stripes 1000000001", "83333333"),
+    ("36 6 --stripes {Int.max_value()}", "83333333"),
+  ]
+  with_tool(() => {
+    for (arguments, most) in cases {
+      result = run_command("simulate {arguments}")
+      expect result.exit_code == 2 and result.stdout == "" and result.stderr.contains(" {most} ")
+    }
+  })
+}
