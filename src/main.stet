@@ -13,6 +13,9 @@ import ./simulation { Failure, Scenario }
 // How many late reads and lost stripes a report lists without --all.
 const short_list = 5
 
+// No run is started that has too many pieces to hold in memory.
+claim before simulation.compare(design, scenario) { scenario.stripes * design.width <= 500_000_000 }
+
 // Spreads parity stripes over disks using block designs, and shows what a rebuild does to playout.
 type Command =
   | design(disks: DiskCount, width: Width, DesignOptions)      // construct a block design

@@ -236,8 +236,8 @@ test "options that make no sense exit with 2, and say why" with scenarios {
   })
 }
 
-fn scenario_of(arguments: Str) -> Scenario {
-  words = "simulate 7 3 {arguments}"
+fn scenario_of(arguments: Str, width: Int = 3) -> Scenario {
+  words = "simulate 7 {width} {arguments}"
   command = cli.parse<Command>("decluster", words.words().list())
   :simulate(disks, _, options) = command else panic("it's a simulation")
   scenario_for(options, disks)
@@ -481,4 +481,11 @@ test "a run that's too large is refused before a design is sought, with the most
       expect result.exit_code == 2 and result.stdout == "" and result.stderr.contains(" {most} ")
     }
   })
+}
+
+test "at every width, the stripes are allowed up to 500 million pieces and no further" {
+  width = each(2..=256)
+  most = 500_000_000 / width
+  expect scenario_of("--stripes {most}", width).stripes == most
+  expect scenario_of("--stripes {most + 1}", width) fails cli.Error { .. }
 }
