@@ -6,8 +6,6 @@
   wait isn't in the time that it's a share of. So a tiny run on slow disks can show over 100%, such
   as 104.9% for the groups in `simulate 3 2 --stripes 1 --interruptions 0 --transfer 1s
   --block-time 1m --seed 589 --second 2 --after 1000h`.
-- **Should a run that's too large for memory be refused?** `--stripes` goes up to a billion, which
-  needs 108 GB at width 6. The spec sets no limit, and a fixed one would be wrong for some machines.
 
 ## Rules that must always hold
 1. No stripe puts two of its pieces on one disk.
@@ -24,6 +22,9 @@
 ## Other rules
 - There are 3 to 256 disks, numbered from 0, since a disk's number is one byte. `simulate --help`
   gives the other ranges.
+- The limit on `--stripes` goes by the number as given, before it's rounded up. It's checked before
+  a design is sought, and the refusal gives the most for that width. A number that doesn't fit in 64
+  bits is just called out of range.
 - A size has no design if the width isn't below the disk count, or if no family gives one whose
   blocks name at most 4,194,304 disks in all. One may still exist in theory.
 - A suggestion changes only the disk count or only the width. Fewer disks, more disks, narrower and

@@ -26,8 +26,8 @@ Part of the report of `simulate 36 6`:
     Conventional: the music stops 47 times, for up to 57.381ms.
 
 It exits with 0 after any report, 1 if it has no design for the size, 2 for a bad command line or
-a run that would last over 36,000 simulated years, counting any that are skipped, and 3 if the
-report couldn't be written.
+a run that's too large or would last over 36,000 simulated years, counting any that are skipped, and
+3 if the report couldn't be written.
 
 ## The model
 - **Designs.** It takes the smallest that it can get from projective planes, complete designs,
@@ -51,9 +51,11 @@ report couldn't be written.
   extra time is the share of the simulation that it spends on them, leaving out any wait between
   failures.
 
-A run needs 18 bytes for each piece, so 50 million stripes of width 6 take 5 GB and half a
-minute. Nothing checks that the machine has that much, so too large a run may be killed with no
-message. It also takes time for each audio read, so a huge number of streams or pauses is slow.
+A run is refused if `--stripes` times the width is over 500,000,000, so width 6 allows 83,333,333
+stripes. Each piece needs 18 bytes, so a run at the limit needs 9 GB, and a minute or two. Lost
+stripes add to that. If all of them are lost at width 2, it needs 11 GB, or about 21 GB to list them
+with `--all`. Nothing checks that the machine has that much, so a smaller one may still run out. A
+run also takes time for each audio read, so a huge number of streams or pauses is slow.
 
 ## What's proved
 Most of these are claims on `compare`, in src/simulation.stet. They're about the figures that it
@@ -84,6 +86,8 @@ panics.
   and how long the gap lasts.
 - The verdict is "the music keeps playing" exactly when some audio was read, none was late and no
   stripe was lost. After any late read, it says that the music stops.
+- No simulation is started with `--stripes` times the width over 500,000,000. That those up to the
+  limit are allowed is only tested, and slow/largest.sh runs two of the largest.
 - Asking for a suggested size gives the suggested design, and it differs in only the disks or only
   the width. That there are suggestions, and that they're the nearest, is only tested.
 

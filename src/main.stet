@@ -13,6 +13,9 @@ import ./simulation { Failure, Scenario }
 // How many late reads and lost stripes a report lists without --all.
 const short_list = 5
 
+// The most that --stripes times the width may be. Each piece takes some 18 bytes of memory.
+const max_pieces = 500_000_000
+
 // No run is started that has too many pieces to hold in memory.
 claim before simulation.compare(design, scenario) { scenario.stripes * design.width <= 500_000_000 }
 
@@ -26,7 +29,7 @@ data DesignOptions {
 }
 
 data SimulateOptions {
-  stripes: Positive = 1_000_000,         // rounded up to whole repeats of the design
+  stripes: Stripes = 1_000_000,          // at most 500000000 / WIDTH, rounded up to whole repeats
   first: u8 = 0,                         // the disk that fails, counting from 0
   second: u8?,                           // another disk that fails
   after: Wait?,                          // how long after the first it fails
@@ -46,6 +49,7 @@ data SimulateOptions {
   where (second is none) == (after is none), "--second and --after go together",
     second != first, "--second is the disk that has already failed"
 
+type Stripes = Int where it >= 1  // The most depends on the width.
 type Wait = Duration where it >= 0s
 
 Command is cli.Cli
@@ -54,7 +58,7 @@ SimulateOptions is cli.Cli { first as "--fail DISK", second as "--second DISK" }
 
 type NoDesign { disks: DiskCount, width: Width }
 
-fn scenario_for(options: SimulateOptions, disks: DiskCount) -> Scenario {
+fn scenario_for(options: SimulateOptions, disks: DiskCount, width: Width) -> Scenario {
   if options.first >= disks {
     fail cli.invalid("decluster", "--fail is past the last disk")
   }
@@ -66,6 +70,11 @@ fn scenario_for(options: SimulateOptions, disks: DiskCount) -> Scenario {
     }
 
     second_failure = Failure { disk, at }
+  }
+
+  max_stripes = max_pieces / width
+  if options.stripes > max_stripes {
+    fail cli.invalid("decluster", "--stripes must be at most {max_stripes} for width {width}")
   }
 
   Scenario {
@@ -103,7 +112,7 @@ fn run(command: Command) -> Text {
       text
     }
     :simulate(disks, width, options) => {
-      scenario = scenario_for(options, disks)
+      scenario = scenario_for(options, disks, width)
       found = find_design(disks, width)
       both = simulation.compare(found.design, scenario)
       if max(both.declustered.elapsed, both.conventional.elapsed) > end_of_clock {

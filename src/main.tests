@@ -240,7 +240,7 @@ fn scenario_of(arguments: Str, width: Int = 3) -> Scenario {
   words = "simulate 7 {width} {arguments}"
   command = cli.parse<Command>("decluster", words.words().list())
   :simulate(disks, _, options) = command else panic("it's a simulation")
-  scenario_for(options, disks)
+  scenario_for(options, disks, width)
 }
 
 test "every option reaches the simulation" {

@@ -1,0 +1,16 @@
+#!/bin/sh
+# The largest runs that are allowed, through the built program, $PROGRAM. They take some minutes and
+# 12 GB of memory, so the gate leaves them out.
+set -eu
+
+simulate() { report=$(timeout 600 "$PROGRAM" simulate "$@" | tr -d , | tr -s ' '); }
+expect_line() { echo "$report" | grep -qxF -- "$1" || { echo "expected '$1' in: $report"; exit 1; }; }
+
+# The design has 210 blocks, so there are 83,333,460 stripes, each with five blocks of audio.
+simulate 36 6 --stripes 83333333 --second 1 --after 1000h
+expect_line 'Disk 1 fails during that no no'
+expect_line 'Blocks read back as written 416667300 416667300'
+
+# Both disks of the only mirror fail at once, which gives the longest list of lost stripes.
+simulate 3 2 --stripes 250000000 --second 1 --after 0s
+expect_line 'Stripes lost 83333334 250000002'
