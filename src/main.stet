@@ -16,7 +16,7 @@ const short_list = 5
 // The most that --stripes times the width may be. Each piece takes some 18 bytes of memory.
 const max_pieces = 500_000_000
 
-// No run is started that has too many pieces to hold in memory.
+// No run is started that's over the limit in README.md.
 claim before simulation.compare(design, scenario) { scenario.stripes * design.width <= 500_000_000 }
 
 // Spreads parity stripes over disks using block designs, and shows what a rebuild does to playout.

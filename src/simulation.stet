@@ -20,7 +20,7 @@ pub data Scenario {
   policy: Policy,
   failed_disk: Int,  // It fails at time 0.
   second_failure: Failure? = none,
-  // Of the wait between the first rebuild and a later failure, the rest is skipped.
+  // How long the station plays on between the first rebuild and a later failure. Tests shorten it.
   max_played_wait: Delay = 1h,
   max_listed: Int,  // late reads to keep the details of
 } where second_failure?.disk != failed_disk
