@@ -1,11 +1,7 @@
 # Notes
 
 ## Open questions about the spec
-- **Should extra work that's finished during the wait between failures count?** A read that's asked
-  for just before the first rebuild ends may be served in the wait. It counts as extra load, but the
-  wait isn't in the time that it's a share of. So a tiny run on slow disks can show over 100%, such
-  as 104.9% for the groups in `simulate 3 2 --stripes 1 --interruptions 0 --transfer 1s
-  --block-time 1m --seed 589 --second 2 --after 1000h`.
+None.
 
 ## Rules that must always hold
 1. No stripe puts two of its pieces on one disk.
@@ -18,6 +14,10 @@
    playout and the same failures.
 6. A size that's suggested can really be built.
 7. A second failure after the first rebuild has ended loses no stripe.
+8. With the options that `plan` advises, `simulate` says that the music keeps playing in that layout,
+   in every trial.
+9. At the advised buffer, no safe setting has a shorter longest rebuild than the advised one.
+10. In a plan, every setting and both layouts face the same trials, and every late read is counted.
 
 ## Other rules
 - There are 3 to 256 disks, numbered from 0, since a disk's number is one byte. `simulate --help`
@@ -64,3 +64,19 @@
   count as reads of lost audio and not as late ones.
 - A lost piece is never rebuilt, so it isn't among those that are rebuilt again. But it counts as
   progress toward the throttle, the next checkpoint and the next interruption.
+- Extra time can pass 100% in a tiny run with two failures. A read that's asked for just before the
+  first rebuild ends may be served in the wait, which isn't in the time that it's a share of.
+- `plan` takes `simulate`'s options, with their defaults and limits, but refuses `--batch`, `--rate`,
+  `--fail`, `--second`, `--after` and `--all`. `plan --help` gives the ranges of its own.
+- The order of `--batches` and `--rates`, and any repeats in them, don't matter. An empty or bad item
+  is refused, and so is a `--seed` that would pass 64 bits by the last trial.
+- `plan` refuses what `simulate` would, in the same words. One trial that would pass 36,000 years
+  refuses the whole plan, in either layout and at any buffer that's tried.
+- A setting is `unread` in a layout if any one trial reads no audio there, and then it's never safe.
+  Its other trials' late reads still count. If every setting is `unread`, no longer buffer is tried.
+- The advice compares unrounded times. Ties go to more slack, then the smaller batch, then the lower
+  rate. It names the earliest trial that has the least slack.
+- If no setting is safe in a layout, the buffer is doubled up to four times, until one is. A doubling
+  that would pass 24h isn't tried. The table always shows the buffer as given.
+- The options in the advice can be pasted into `simulate`, so a buffer is in exact milliseconds.
+- `plan 36 6` takes two minutes at most, and a large plan at most twice `simulate`'s memory.
