@@ -37,8 +37,9 @@ type Model {
   streams: List<Stream>,
   now: Duration = 0s,
   skipped: Duration = 0s,
-  done: Int = 0,            // slots of the disk that's being rebuilt
-  unsaved: List<Int> = [],  // the stripes that were passed since the last checkpoint
+  done: Int = 0,                // slots of the disk that's being rebuilt
+  unsaved: List<Int> = [],      // the stripes that were passed since the last checkpoint
+  slacks: List<Duration> = [],  // of each read that arrived
   figures: Figures,
 }
 
@@ -60,6 +61,7 @@ pub fn figures(layout: Layout, scenario: Scenario, library_blocks: Int) -> Figur
     ..model.figures,
     rebuilt_in_time,
     elapsed: max(model.now, model.disks.map(disk => disk.free_at).max() else 0s),
+    playout: Tally { ..model.figures.playout, least_slack: model.slacks.min() },
     late_without_failure: healthy.figures.playout.late,
     lost_stripes: numbers(layout.stripes()).filter(stripe => model.is_lost(stripe)),
     intact_blocks: numbers(layout.audio_blocks()).count(block => model.can_read(block)),
@@ -144,6 +146,7 @@ fn Model.play(edit self, stream: Int) {
     arrival = @access(disk, stripe, is_extra: false)
   }
 
+  if @can_read(block) { @slacks.push(needed_at - arrival) }
   edit tally = @figures.playout
   tally.reads += 1
   late_by = max(arrival - needed_at, 0s)

@@ -22,6 +22,9 @@ pub data Tally {
   missing: Int = 0,  // reads of audio that's lost
   late: Int = 0,
   longest_gap: Duration = 0s,
+  // The least time by which a read arrived before it was needed. It's negative if one was late, and
+  // none until one has arrived.
+  least_slack: Duration? = none,
   first_late: List<LateRead> = [],  // in the order that they were asked for
 }
 
@@ -47,10 +50,20 @@ pub type Playout {
   claim @tally.missing == @history.count(read => read.arrived_at is none)
   claim @tally.first_late.size == min(@tally.late, max(@max_listed, 0))
 
+  // The least slack is some read's, and no read has less.
+  claim if @tally.least_slack is some(least) {
+    any made in @history { slack_of(made) == least }
+  }
+  claim every made in @history {
+    if slack_of(made) is some(slack) { @tally.least_slack is some(least) and least <= slack }
+  }
+
 // A read that has been made. One of lost audio never arrives.
 data Read { needed_at: Duration, arrived_at: Duration? }
 
 spec fn is_late(made: Read) -> Bool { made.arrived_at is some(time) and time > made.needed_at }
+
+spec fn slack_of(made: Read) -> Duration? { made.needed_at - try made.arrived_at }
 
 pub fn Playout.new(station: Station, library_blocks: Int, max_listed: Int = 0) -> Playout {
   require library_blocks > 0
@@ -99,7 +112,12 @@ fn Playout.serve(edit self, request: Request, array: Array, edit drives: Drives)
   @tally.reads += 1
   fetched_at = fetch(request, array, edit drives)
   @history = proof_only(@history + [Read { needed_at: request.needed_at, arrived_at: fetched_at }])
-  if fetched_at is none { @tally.missing += 1 }
+  if fetched_at is some(time) {
+    slack = request.needed_at - time
+    @tally.least_slack = min(@tally.least_slack else slack, slack)
+  } else {
+    @tally.missing += 1
+  }
 
   // Lost audio is known to be lost at once, and silence plays in its place.
   arrived_at = fetched_at else request.asked_at

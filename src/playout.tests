@@ -18,13 +18,14 @@ fn one_stream(buffer: Delay) -> Playout {
 test "a block that arrives just as it's needed isn't late" {
   var playout = one_stream(10ms), drives = three_drives()
   playout.run_until(100s, one_group(), edit drives)
-  expect playout.tally == Tally { reads: 100 }
+  expect playout.tally == Tally { reads: 100, least_slack: 0s }
 }
 
 test "a late block puts off the rest of its stream" {
   var playout = one_stream(7ms), drives = three_drives()
   playout.run_until(3s, one_group(), edit drives)
   expect playout.tally.late == 3 and playout.tally.longest_gap == 3ms
+  expect playout.tally.least_slack == -3ms
   expect playout.tally.first_late == [
     LateRead { stream: 0, needed_at: 7ms, late_by: 3ms },
     LateRead { stream: 0, needed_at: 1010ms, late_by: 3ms },
@@ -45,7 +46,15 @@ test "lost audio is counted, and the stream plays on" {
   array.fail_disk(0)
   array.fail_disk(1)
   playout.run_until(60s, array, edit drives)
-  expect playout.tally == Tally { reads: 60, missing: 40 }
+  expect playout.tally == Tally { reads: 60, missing: 40, least_slack: 5ms }
+}
+
+test "a read of lost audio has no slack" {
+  var playout = one_stream(15ms), drives = three_drives(), array = one_group()
+  array.fail_disk(0)
+  array.fail_disk(1)
+  playout.run_until(1s, array, edit drives)
+  expect playout.tally == Tally { reads: 1, missing: 1, least_slack: none }
 }
 
 test "more streams than the disks can serve are late, but their queues stay bounded" {
