@@ -6,7 +6,7 @@ import ./array {
 }
 import ./audio
 import ./design { Design }
-import ./drives { Delay, Drives, ExtraLoad, Timing }
+import ./drives { Delay, Drives, ExtraLoad, Timing, end_of_clock }
 import ./layout { Layout, StripeCount }
 import ./playout { Playout, Station, Tally }
 import ./rebuild { Policy, Rebuild }
@@ -160,7 +160,7 @@ fn simulate_layout(take layout: Layout, scenario: Scenario, library_blocks: Int)
     result.lost_stripes.is_empty()
   }
 
-  var world = World(layout, scenario, library_blocks)
+  var world = World(Array(layout), scenario, library_blocks)
   repairs = world.run(scenario)
   prove every stripe in 0..layout.stripes() {
     if scenario.second_failure is none { not world.array.lacks_two(stripe) }
@@ -187,7 +187,7 @@ fn simulate_layout(take layout: Layout, scenario: Scenario, library_blocks: Int)
   Outcome {
     repairs,
     rebuilt_in_time: world.rebuilt_in_time,
-    elapsed: max(world.now, world.drives.idle_at()) + world.playout.skipped,
+    elapsed: world.elapsed(),
     extra_loads: world.drives.extra_loads(),
     playout: world.playout.tally,
     late_without_failure: late_without_failure(layout, scenario, library_blocks, world.now),
@@ -204,7 +204,7 @@ fn late_without_failure(
   library_blocks: Int,
   end: Duration,
 ) -> Int {
-  var world = World(layout, scenario, library_blocks)
+  var world = World(Array(layout), scenario, library_blocks)
   world.advance_to(end)
   world.playout.tally.late
 }
@@ -229,6 +229,63 @@ fn count_intact_blocks(array: Array) -> Int {
   intact
 }
 
+// The figures that a plan needs from one layout's run.
+pub data Rehearsal { took: Duration, late: Int, least_slack: Duration? }
+
+pub data Rehearsals { declustered: List<Rehearsal>, conventional: List<Rehearsal> }
+
+// A run has gone past `end_of_clock`.
+pub data TooLong {}
+
+// Gives what `compare` would for a single failure, with each policy in place of the scenario's own.
+// It's far quicker, since it fills each layout's disks only once and doesn't read them back.
+pub fn rehearse(design: Design, scenario: Scenario, policies: [Policy]) -> Rehearsals {
+  require scenario.second_failure is none
+  claim if succeeds {
+    result.declustered.size == policies.size and result.conventional.size == policies.size
+  }
+
+  declustered = Layout.declustered(design, scenario.stripes)
+  conventional =
+    Layout.conventional(design.disks, design.width, declustered.stripes(), scenario.failed_disk)
+
+  library_blocks = declustered.audio_blocks()
+  Rehearsals {
+    declustered: rehearse_layout(declustered, scenario, policies, library_blocks),
+    conventional: rehearse_layout(conventional, scenario, policies, library_blocks),
+  }
+}
+
+fn rehearse_layout(
+  take layout: Layout,
+  scenario: Scenario,
+  policies: [Policy],
+  library_blocks: Int,
+) -> List<Rehearsal> {
+  proved require scenario.second_failure is none
+
+  var array = Array(layout), rehearsals = List<Rehearsal>()
+  for policy in policies {
+    // A rebuild leaves the array whole, so the next can use it again.
+    invariant array.is_whole_except(scenario.failed_disk)
+
+    var world = World(array, scenario, library_blocks)
+    repairs = world.run(Scenario { ..scenario, policy })
+    if world.elapsed() > end_of_clock { fail TooLong {} }
+
+    tally = world.playout.tally
+    rehearsals.push(Rehearsal {
+      took: repairs[0].took,
+      late: tally.late,
+      least_slack: tally.least_slack,
+    })
+
+    array = take world.array
+  }
+
+  rehearsals
+}
+
 type World {
   array: Array,
   drives: Drives,
@@ -238,16 +295,18 @@ type World {
   rebuilt_in_time: Int? = none,
 }
 
-fn World.new(layout: Layout, scenario: Scenario, library_blocks: Int) -> World {
-  claim result.array.layout == layout and result.playout.tally.missing == 0
-  claim result.array.is_whole_except(scenario.failed_disk) and result.playout.skipped == 0s
+fn World.new(take array: Array, scenario: Scenario, library_blocks: Int) -> World {
+  claim result.array == old array
+  claim result.playout.tally.missing == 0 and result.playout.skipped == 0s
 
   World {
-    array: Array(layout),
-    drives: Drives(layout.disks, scenario.timing),
+    drives: Drives(array.layout.disks, scenario.timing),
     playout: Playout(scenario.station, library_blocks, scenario.max_listed),
+    array,
   }
 }
+
+fn World.elapsed(self) -> Duration { max(@now, @drives.idle_at()) + @playout.skipped }
 
 // Fails the scenario's disks, and plays on until they're rebuilt.
 fn World.run(edit self, scenario: Scenario) -> List<Repair> {

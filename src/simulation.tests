@@ -253,3 +253,33 @@ test "a second failure at any instant gives the plain version's figures" {
     }
   }
 }
+
+fn rehearsal_of(outcome: Outcome) -> Rehearsal {
+  Rehearsal {
+    took: outcome.repairs[0].took,
+    late: outcome.playout.late,
+    least_slack: outcome.playout.least_slack,
+  }
+}
+
+test "a rehearsal gives a full simulation's figures, whatever was rehearsed before it" (
+  sample: Sample,
+  stripes: FewStripes,
+  throttles: List<(Few, Few, Few, Tiny)>,
+  buffer: Few,
+  seed: Int,
+  disk: u8,
+) {
+  design = design_for(sample.disks, sample.width)
+  station = Station { ..busy.station, block_time: 30us, buffer: buffer * 1us, seed }
+  scenario = Scenario { ..busy, stripes, station, failed_disk: Int(disk) % sample.disks }
+  policies = throttles.map(((batch, rate, checkpoint_every, interruptions)) => {
+    Policy { batch, rate: rate * 70_000, checkpoint_every, interruptions, pause: 40us }
+  })
+
+  full = policies.map(policy => compare(design, Scenario { ..scenario, policy }))
+  expect rehearse(design, scenario, policies) == Rehearsals {
+    declustered: full.map(both => rehearsal_of(both.declustered)),
+    conventional: full.map(both => rehearsal_of(both.conventional)),
+  }
+}
