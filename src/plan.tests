@@ -1,0 +1,128 @@
+import ./catalog
+import ./drives { Timing }
+import ./rebuild { Policy }
+import ./samples { Sample }
+import ./simulation { Outcome, Rehearsal }
+
+fn row(batch: Int, rate: Int, took: Duration, least_slack: Duration?) -> Summary {
+  Summary(Setting { batch, rate }, Rehearsal { took, late: 0, least_slack })
+}
+
+test "the quickest safe setting is chosen, and ties go to slack, then batch, then rate" {
+  // Each is beaten by the one before, on just the first thing that tells them apart.
+  ranked = [
+    row(9, 9, 1h, 50ms),
+    row(8, 8, 1h + 1us, 60001us),
+    row(6, 6, 1h + 1us, 60ms),
+    row(6, 7, 1h + 1us, 60ms),
+    row(7, 5, 1h + 1us, 60ms),
+  ]
+  not_safe = [row(1, 1, 1s, 49999us), row(1, 2, 1s, none)]
+  rest = ranked[each(0..5)..]
+  expect choose(rest + not_safe, 50ms) is :best(best) and best.setting == rest[0].setting
+  expect choose(not_safe + rest.reversed(), 50ms) == choose(rest, 50ms)
+}
+
+test "an unread setting isn't safe even with no margin, but a read that's just in time is" {
+  unread = row(1, 1, 1s, none)
+  just_in_time = row(2, 1, 2s, 0s)
+  expect choose([unread, unread], 0s) == :all_unread
+  expect choose([unread, row(2, 1, 2s, -1us)], 0s) == :none_safe
+  expect choose([unread, just_in_time], 0s) is :best(best) and best.setting == just_in_time.setting
+}
+
+const base = Scenario {
+  stripes: 14,
+  timing: Timing { seek: 8ms, transfer: 6ms },
+  station: Station { streams: 3, block_time: 300ms, buffer: 30ms, seed: 1 },
+  policy: Policy { batch: 48, rate: 100, checkpoint_every: 5, interruptions: 0, pause: 0s },
+  failed_disk: 0,
+  max_listed: 0,
+}
+
+fn design_of(sample: Sample) -> Design {
+  catalog.find(sample.disks, sample.width)?.design else panic("every sample has a design")
+}
+
+test "the buffer is doubled four times at most, and never past 24 hours" {
+  (given, longest) =
+    each((0s, 0s), (1us, 16us), (90m, 24h), (12h, 24h), (6h + 1us, 12h + 2us), (24h, 24h))
+  slow = Setting { batch: 1, rate: 1 }
+  plan = make(design_of(:fano), with_buffer(Trials { base, count: 1 }, given), [slow], 24h)
+  expect plan.declustered == Advice { buffer: longest, choice: :none_safe }
+  expect plan.conventional == plan.declustered
+}
+
+type Few = Int where 1 <= it <= 6
+
+data Drawn {
+  sample: Sample,
+  count: Few,
+  batches: (Few, Few),
+  rates: (Few, Few),
+  buffer: u8,
+  margin: u8,
+  seed: u8,
+}
+
+// What `simulate` finds in each trial.
+fn Drawn.outcomes(self, is_declustered: Bool, setting: Setting, buffer: Delay) -> List<Outcome> {
+  design = design_of(@sample)
+  List.filled_by(@count, number => {
+    both = simulation.compare(design, Scenario {
+      ..base,
+      station: Station { ..base.station, buffer, seed: Int(@seed) + number },
+      policy: Policy { ..base.policy, batch: setting.batch, rate: setting.rate },
+      failed_disk: number % design.disks,
+    })
+
+    if is_declustered { both.declustered } else { both.conventional }
+  })
+}
+
+fn is_safe_in(outcomes: [Outcome], margin: Duration) -> Bool {
+  outcomes.all(outcome => outcome.playout.least_slack is some(slack) and slack >= margin)
+}
+
+fn longest_of(outcomes: [Outcome]) -> Duration {
+  outcomes.map(outcome => outcome.repairs[0].took).max() else panic("there's a trial")
+}
+
+test "full simulations bear out the advice, and find nothing quicker and no shorter buffer" (
+  drawn: Drawn,
+) {
+  settings =
+    trials.settings([drawn.batches.0, drawn.batches.1], [drawn.rates.0.pow(3), drawn.rates.1 * 9])
+  given = Int(drawn.buffer) * 300us
+  margin = Int(drawn.margin) * 1ms
+  station = Station { ..base.station, buffer: given, seed: drawn.seed }
+  plan = make(
+    design_of(drawn.sample),
+    Trials { base: Scenario { ..base, station }, count: drawn.count },
+    settings,
+    margin,
+  )
+  for (is_declustered, advice) in [(true, plan.declustered), (false, plan.conventional)] {
+    buffers = [given, given * 2, given * 4, given * 8, given * 16]
+    expect buffers.has(advice.buffer)
+    for shorter in buffers.filter(buffer => buffer < advice.buffer) {
+      expect not settings.any(
+        setting => is_safe_in(drawn.outcomes(is_declustered, setting, shorter), margin)
+      )
+    }
+
+    runs = settings.map(setting => drawn.outcomes(is_declustered, setting, advice.buffer))
+    safe = runs.filter(outcomes => is_safe_in(outcomes, margin))
+    is_unread = runs.all(outcomes => outcomes.any(outcome => outcome.playout.reads == 0))
+    match advice.choice {
+      :best(best) => {
+        advised = drawn.outcomes(is_declustered, best.setting, advice.buffer)
+        expect advised.all(outcome => outcome.playout.reads > 0 and outcome.playout.late == 0)
+        expect is_safe_in(advised, margin) and longest_of(advised) == best.longest_rebuild
+        expect safe.all(outcomes => longest_of(outcomes) >= best.longest_rebuild)
+      }
+      :none_safe => expect safe.is_empty() and not is_unread and advice.buffer == given * 16
+      :all_unread => expect is_unread and advice.buffer == given
+    }
+  }
+}
