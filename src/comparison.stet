@@ -151,7 +151,7 @@ fn percent(part: Duration, whole: Duration) -> Text {
   "{(100.0 * part.float_seconds() / whole.float_seconds()).to_fixed(1)}%"
 }
 
-fn time_text(time: Duration) -> Text {
+pub fn time_text(time: Duration) -> Text {
   if time < 1s { return "{time}" }
   seconds = time.seconds()
   if time < 1m { return "{seconds}.{(time.ms() % 1000).zero_pad(3)}s" }

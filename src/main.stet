@@ -5,10 +5,13 @@ import ./catalog { Found }
 import ./comparison
 import ./design { DiskCount, Width }
 import ./drives { Delay, Period, Timing, end_of_clock, max_years }
+import ./plan
+import ./plan_report
 import ./playout { Station, StreamCount }
 import ./rebuild { InterruptionCount, Policy, Positive }
 import ./report
 import ./simulation { Failure, Scenario }
+import ./trials { TrialCount, Trials }
 
 // How many late reads and lost stripes a report lists without --all.
 const short_list = 5
@@ -18,11 +21,13 @@ const max_pieces = 500_000_000
 
 // No run is started that's over the limit in README.md.
 claim before simulation.compare(design, scenario) { scenario.stripes * design.width <= 500_000_000 }
+claim before plan.make(design, trials, _, _) { trials.base.stripes * design.width <= 500_000_000 }
 
 // Spreads parity stripes over disks using block designs, and shows what a rebuild does to playout.
 type Command =
   | design(disks: DiskCount, width: Width, DesignOptions)      // construct a block design
   | simulate(disks: DiskCount, width: Width, SimulateOptions)  // fail a disk, and rebuild it
+  | plan(disks: DiskCount, width: Width, PlanOptions)          // find a throttle that's safe
 
 data DesignOptions {
   blocks: Bool,  // list the disks of each block
@@ -49,12 +54,48 @@ data SimulateOptions {
   where (second is none) == (after is none), "--second and --after go together",
     second != first, "--second is the disk that has already failed"
 
+const usual = SimulateOptions { second: none, after: none, all: false }
+
+data PlanOptions {
+  batches: Numbers = Numbers { items: [8, 16, 32, 64] },  // to try as --batch, with commas
+  rates: Numbers = Numbers { items: [50, 100, 200] },  // to try as --rate, with commas
+  trials: TrialCount?,  // each fails the next disk, with the next seed; DISKS by default
+  margin: Delay = 50ms,  // the least slack that's safe
+  stripes: Stripes = usual.stripes,  // at most 500000000 / WIDTH, rounded up to whole repeats
+  interruptions: InterruptionCount = usual.interruptions,  // of each rebuild, evenly spaced
+  pause: Delay = usual.pause,  // how long an interruption lasts
+  checkpoint: Positive = usual.checkpoint,  // pieces rebuilt between checkpoints
+  streams: StreamCount = usual.streams,  // audio streams that are playing
+  block_time: Period = usual.block_time,  // how long a block of audio plays for
+  buffer: Delay = usual.buffer,  // how long before it's needed a block is asked for
+  seek: Delay = usual.seek,  // the time to reach a distant block
+  transfer: Period = usual.transfer,  // the time to read or write a block
+  seed: Int = usual.seed,  // of the first trial
+}
+
+data Numbers { items: List<Positive> }
+
+Numbers is Shown {
+  fn text(self) -> Text { @items.map(item => "{item}").join(",") }
+}
+
+Numbers is FromText {
+  misfit = "must be numbers from 1 to 1000000000, with commas between them"
+
+  fn read(text: Str) -> Numbers? {
+    var items = List<Positive>()
+    for item in text.split(',') { items.push(try Positive.of(try item.to_int())) }
+    Numbers { items }
+  }
+}
+
 type Stripes = Int where it >= 1  // The most depends on the width.
 type Wait = Duration where it >= 0s
 
 Command is cli.Cli
 DesignOptions is cli.Cli
 SimulateOptions is cli.Cli { first as "--fail DISK", second as "--second DISK" }
+PlanOptions is cli.Cli { batches as "--batches LIST", rates as "--rates LIST" }
 
 type NoDesign { disks: DiskCount, width: Width }
 
@@ -99,6 +140,35 @@ fn scenario_for(options: SimulateOptions, disks: DiskCount, width: Width) -> Sce
   }
 }
 
+fn trials_for(options: PlanOptions, disks: DiskCount, width: Width) -> Trials {
+  first_trial = SimulateOptions {
+    ..usual,
+    stripes: options.stripes,
+    interruptions: options.interruptions,
+    pause: options.pause,
+    checkpoint: options.checkpoint,
+    streams: options.streams,
+    block_time: options.block_time,
+    buffer: options.buffer,
+    seek: options.seek,
+    transfer: options.transfer,
+    seed: options.seed,
+  }
+
+  base = scenario_for(first_trial, disks, width)
+  count = options.trials else disks
+  max_seed = Int.max_value() - (count - 1)
+  if options.seed > max_seed {
+    fail cli.invalid("decluster", "--seed must be at most {max_seed} with --trials {count}")
+  }
+
+  Trials { base, count }
+}
+
+fn too_long() -> cli.Error {
+  cli.invalid("decluster", "that would take more than {max_years} years")
+}
+
 fn find_design(disks: DiskCount, width: Width) -> Found {
   catalog.find(disks, width) else fail NoDesign { disks, width }
 }
@@ -115,11 +185,16 @@ fn run(command: Command) -> Text {
       scenario = scenario_for(options, disks, width)
       found = find_design(disks, width)
       both = simulation.compare(found.design, scenario)
-      if max(both.declustered.elapsed, both.conventional.elapsed) > end_of_clock {
-        fail cli.invalid("decluster", "that would take more than {max_years} years")
-      }
+      if max(both.declustered.elapsed, both.conventional.elapsed) > end_of_clock { fail too_long() }
 
       report.design_summary(found) + comparison.report(found.design, scenario, both)
+    }
+    :plan(disks, width, options) => {
+      settings = trials.settings(options.batches.items, options.rates.items)
+      to_run = trials_for(options, disks, width)
+      found = find_design(disks, width)
+      made = plan.make(found.design, to_run, settings, options.margin) catch _ { fail too_long() }
+      report.design_summary(found) + plan_report.report(disks, to_run, made)
     }
   }
 }

@@ -489,3 +489,156 @@ test "at every width, the stripes are allowed up to 500 million pieces and no fu
   expect scenario_of("--stripes {most}", width).stripes == most
   expect scenario_of("--stripes {most + 1}", width) fails cli.Error { .. }
 }
+
+test "a plan has a row for each setting, and advice for each layout" with scenarios {
+  arguments = "plan 13 4 --stripes 3000 --pause 1s --block-time 1s"
+  stdout = """
+    Design for 13 disks and width 4: a projective plane.
+    It has 13 blocks. Each disk is in 4, and each pair of disks in 1.
+    Each setting meets 13 trials, failing 13 of the 13 disks.
+
+                 declustered                   conventional
+    Batch  Rate      rebuild  late      slack       rebuild  late       slack
+        8    50      48.912s     0  191.594ms       52.922s     0   168.267ms
+        8   100      26.089s     0  189.887ms       28.098s     0   163.714ms
+        8   200      21.447s     0  190.724ms       22.830s     0   147.345ms
+       16    50      48.684s     0   163.35ms       52.616s     0   114.256ms
+       16   100      25.966s     0  166.283ms       27.977s     0   122.539ms
+       16   200      19.279s     0  139.356ms       21.359s     0   108.072ms
+       32    50      48.196s     0  109.094ms       52.159s     0     19.17ms
+       32   100      25.819s     0  111.116ms       27.833s     0    27.175ms
+       32   200      18.150s     0  111.116ms       20.406s     0     0.801ms
+       64    50      47.582s     1   -6.539ms       50.380s   542      -170ms
+       64   100      25.382s     0    2.428ms       27.324s   534  -160.151ms
+       64   200      17.452s     0     8.06ms       19.738s   894  -203.693ms
+
+    Declustered: use --batch 32 --rate 200 --buffer 250ms.
+      The rebuild takes up to 18.150s. The least slack is 111.116ms, with --fail 6 --seed 7.
+
+    Conventional: use --batch 16 --rate 200 --buffer 250ms.
+      The rebuild takes up to 21.359s. The least slack is 108.072ms, with --fail 4 --seed 5.
+
+    """
+  with_tool(() => { expect run_command(arguments) == CommandResult { stdout } })
+}
+
+test "a plan sorts its lists, and breaks a tie by the lower rate" with scenarios {
+  arguments = "plan 13 4 --stripes 3000 --pause 1s --block-time 1s --batches 32,4,16,4 "
+    + "--rates 2000,100,1000 --margin 120ms --trials 5 --seed 7"
+  stdout = """
+    Design for 13 disks and width 4: a projective plane.
+    It has 13 blocks. Each disk is in 4, and each pair of disks in 1.
+    Each setting meets 5 trials, failing 5 of the 13 disks.
+
+                  declustered                   conventional
+    Batch   Rate      rebuild  late      slack       rebuild  late      slack
+        4    100      26.868s     0  200.666ms       29.284s     0  187.714ms
+        4  1,000      25.870s     0  204.407ms       25.376s     0  184.124ms
+        4  2,000      25.870s     0  204.407ms       25.376s     0  184.124ms
+       16    100      25.975s     0  169.088ms       27.949s     0  121.618ms
+       16  1,000      19.355s     0  160.234ms       21.269s     0  112.002ms
+       16  2,000      19.355s     0  160.234ms       21.269s     0  112.002ms
+       32    100      25.816s     0  116.974ms       27.814s     0   27.655ms
+       32  1,000      18.193s     0  111.116ms       20.322s     1   -8.328ms
+       32  2,000      18.193s     0  111.116ms       20.322s     1   -8.328ms
+
+    Declustered: use --batch 16 --rate 1000 --buffer 250ms.
+      The rebuild takes up to 19.355s. The least slack is 160.234ms, with --fail 4 --seed 11.
+
+    Conventional: use --batch 4 --rate 1000 --buffer 250ms.
+      The rebuild takes up to 25.376s. The least slack is 184.124ms, with --fail 0 --seed 7.
+
+    """
+  with_tool(() => { expect run_command(arguments) == CommandResult { stdout } })
+}
+
+test "a plan doubles a buffer that's too short, as far as each layout needs" with scenarios {
+  arguments = "plan 9 3 --stripes 1200 --pause 1s --block-time 1s --batches 16,32 --rates 200 "
+    + "--buffer 30100us --margin 0s --trials 11"
+  stdout = """
+    Design for 9 disks and width 3: an orbit in a finite field.
+    It has 12 blocks. Each disk is in 4, and each pair of disks in 1.
+    Each setting meets 11 trials, failing 9 of the 9 disks.
+
+                 declustered                    conventional
+    Batch  Rate      rebuild   late      slack       rebuild  late       slack
+       16   200      10.133s  1,021  -66.044ms       10.472s   660  -136.347ms
+       32   200       9.667s  1,565   -123.9ms       10.134s   721  -249.196ms
+
+    Declustered: the buffer is too short, so use --batch 16 --rate 200 --buffer 120.4ms.
+      The rebuild takes up to 10.109s. The least slack is 24.256ms, with --fail 4 --seed 5.
+
+    Conventional: the buffer is too short, so use --batch 16 --rate 200 --buffer 240.8ms.
+      The rebuild takes up to 10.483s. The least slack is 74.353ms, with --fail 3 --seed 4.
+
+    """
+  with_tool(() => { expect run_command(arguments) == CommandResult { stdout } })
+}
+
+test "a plan says when no setting is safe, with the longest buffer that it tried" with scenarios {
+  arguments = "plan 7 3 --stripes 700 --pause 1s --block-time 500ms --streams 270 --batches 2,8 "
+    + "--rates 100 --buffer 100ms --trials 3"
+  stdout = """
+    Design for 7 disks and width 3: a projective plane.
+    It has 7 blocks. Each disk is in 3, and each pair of disks in 1.
+    Each setting meets 3 trials, failing 3 of the 7 disks.
+
+                 declustered                       conventional
+    Batch  Rate      rebuild     late       slack       rebuild     late    slack
+        2   100        3m46s  164,220  -921.467ms        11m31s  224,282  -1.992s
+        8   100        1m13s   58,903      -840ms         2m51s   57,119  -2.070s
+
+    Declustered: no setting is safe, with buffers up to 1600ms.
+
+    Conventional: no setting is safe, with buffers up to 1600ms.
+
+    """
+  with_tool(() => { expect run_command(arguments) == CommandResult { stdout } })
+}
+
+test "a plan never advises a setting that's unread" with scenarios {
+  arguments = "plan 7 3 --stripes 70 --interruptions 0 --streams 2 --batches 1,30,1000 "
+    + "--rates 2,1000 --trials 2 --margin 236ms"
+  stdout = """
+    Design for 7 disks and width 3: a projective plane.
+    It has 7 blocks. Each disk is in 3, and each pair of disks in 1.
+    Each setting meets 2 trials, failing 2 of the 7 disks.
+
+                  declustered                conventional
+    Batch   Rate      rebuild  late   slack       rebuild  late   slack
+        1      2      14.536s     0   236ms       17.020s     0   236ms
+        1  1,000        608ms     0  unread         428ms     0  unread
+       30      2        202ms     0  unread       15.060s     0   236ms
+       30  1,000        202ms     0  unread         230ms     0  unread
+    1,000      2        202ms     0  unread         224ms     0  unread
+    1,000  1,000        202ms     0  unread         224ms     0  unread
+
+    Declustered: use --batch 1 --rate 2 --buffer 250ms.
+      The rebuild takes up to 14.536s. The least slack is 236ms, with --fail 0 --seed 1.
+
+    Conventional: use --batch 30 --rate 2 --buffer 250ms.
+      The rebuild takes up to 15.060s. The least slack is 236ms, with --fail 0 --seed 1.
+
+    """
+  with_tool(() => { expect run_command(arguments) == CommandResult { stdout } })
+}
+
+test "a plan says when every setting is unread, and tries no buffer past 24 hours" with scenarios {
+  arguments = "plan 7 3 --stripes 70 --interruptions 0 --streams 2 --batches 30 --rates 2 "
+    + "--trials 1 --buffer 10h --margin 24h"
+  stdout = """
+    Design for 7 disks and width 3: a projective plane.
+    It has 7 blocks. Each disk is in 3, and each pair of disks in 1.
+    Each setting meets 1 trial, failing 1 of the 7 disks.
+
+                 declustered                conventional
+    Batch  Rate      rebuild  late   slack       rebuild  late     slack
+       30     2        202ms     0  unread       15.060s     0  9h59m59s
+
+    Declustered: the rebuild ends before any audio is read.
+
+    Conventional: no setting is safe, with buffers up to 72000000ms.
+
+    """
+  with_tool(() => { expect run_command(arguments) == CommandResult { stdout } })
+}
