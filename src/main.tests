@@ -642,3 +642,99 @@ test "a plan says when every setting is unread, and tries no buffer past 24 hour
     """
   with_tool(() => { expect run_command(arguments) == CommandResult { stdout } })
 }
+
+test "a plan refuses a bad option with exit 2, and names it" with scenarios {
+  var cases: List<(Text, Text)> = [
+    ("--batch 8", "--batch."),
+    ("--rate 8", "--rate."),
+    ("--fail 0", "--fail"),
+    ("--second 1", "--second"),
+    ("--after 1s", "--after"),
+    ("--all", "--all"),
+    ("--trials 0", "--trials"),
+    ("--trials 1000001", "--trials"),
+    ("--margin 24h1us", "--margin"),
+    ("--margin=-1us", "--margin"),
+    ("--seed {Int.max_value() - 5}", "--seed"),
+    ("--seed {Int.max_value()} --trials 2", "--seed"),
+  ]
+  for list in ["", "8,0", ",8", "8,", "8,,16", "8;16", "8,x", "-8", "1.5", "8,1000000001"] {
+    for option in ["--batches", "--rates"] { cases.push(("{option}={list}", option)) }
+  }
+
+  with_tool(() => {
+    for (options, name) in cases {
+      result = run_command("plan 7 3 --stripes 70 {options}")
+      expect result.exit_code == 2 and result.stdout == "" and result.stderr.contains(name)
+    }
+  })
+}
+
+test "a plan answers as simulate does when that refuses, or has no design" with scenarios {
+  cases = [
+    ("36 6 --stripes 83333334", 2),
+    ("36 18 --stripes 1000000000", 2),
+    ("36 18", 1),
+    ("5 5", 1),
+    ("2 2", 2),
+    ("7 3 --stripes 0", 2),
+    ("7 3 --interruptions 1000000001", 2),
+    ("7 3 --pause 25h", 2),
+    ("7 3 --checkpoint 0", 2),
+    ("7 3 --streams 1000001", 2),
+    ("7 3 --block-time 0s", 2),
+    ("7 3 --buffer 25h", 2),
+    ("7 3 --seek 25h", 2),
+    ("7 3 --transfer 0s", 2),
+    ("7 3 --seed 9223372036854775808", 2),
+  ]
+  with_tool(() => {
+    for (arguments, exit_code) in cases {
+      result = run_command("plan {arguments}")
+      expect result == run_command("simulate {arguments}") and result.exit_code == exit_code
+    }
+  })
+}
+
+fn trials_of(arguments: Str) -> Trials {
+  words = "plan 7 3 {arguments}"
+  command = cli.parse<Command>("decluster", words.words().list())
+  :plan(disks, width, options) = command else panic("it's a plan")
+  trials_for(options, disks, width)
+}
+
+test "a plan's trial is the simulation with its disk and seed, by default or with every option" {
+  options = each(
+    "",
+    "--stripes 11 --interruptions 13 --pause 14s --checkpoint 15 --streams 18 --block-time 19s "
+      + "--buffer 20ms --seek 21ms --transfer 22ms",
+  )
+  expect trials_of(options) == Trials { base: scenario_of(options), count: 7 }
+  expect trials_of("{options} --seed -4 --trials 1000000").scenario(9, 7)
+    == scenario_of("{options} --fail 2 --seed 5")
+}
+
+fn between(text: Str, start: Str, end: Str) -> Text {
+  rest = text.cut_text(start).1 else panic("the text has the start")
+  rest.cut_text(end).0
+}
+
+test "the advice can be pasted into simulate, which keeps playing in every trial" with scenarios {
+  shared = "7 3 --stripes 70 --pause 1s --block-time 500ms"
+  with_tool(() => {
+    for seed in [Int.min_value(), -3, Int.max_value() - 6] {
+      options = "--batches 2,1000 --rates 1000 --buffer 20001us --margin 0s --seed {seed}"
+      report = run_command("plan {shared} {options}").stdout
+      for layout in ["Declustered", "Conventional"] {
+        advice = between(report, "{layout}: the buffer is too short, so use ", "\n\n")
+        advised = between(advice, "", ".\n")
+        trials = List.filled_by(7, number => "--fail {number} --seed {seed + number}")
+        expect trials.has(between(advice, ", with ", "."))
+        for trial in trials {
+          replay = run_command("simulate {shared} {advised} {trial}").stdout
+          expect replay.contains("{layout}: the music keeps playing.")
+        }
+      }
+    }
+  })
+}
