@@ -1,4 +1,5 @@
 // Runs the playout and the rebuilds together, from the first failure until no disk is missing.
+import parallel
 import ./array {
   Array, DoubleFailure, one_disk_ruins_nothing, one_failure_loses_nothing,
   one_rebuild_makes_it_whole, rebuilding_destroys_no_more, second_failure_destroys,
@@ -250,10 +251,14 @@ pub fn rehearse(design: Design, scenario: Scenario, policies: [Policy]) -> Rehea
     Layout.conventional(design.disks, design.width, declustered.stripes(), scenario.failed_disk)
 
   library_blocks = declustered.audio_blocks()
-  Rehearsals {
-    declustered: rehearse_layout(declustered, scenario, policies, library_blocks),
-    conventional: rehearse_layout(conventional, scenario, policies, library_blocks),
-  }
+
+  // Two arrays at once take the memory that `compare` does. More threads would take more.
+  both = parallel.both_complete(
+    () => rehearse_layout(declustered, scenario, policies, library_blocks),
+    () => rehearse_layout(conventional, scenario, policies, library_blocks),
+  )
+
+  Rehearsals { declustered: both.0, conventional: both.1 }
 }
 
 fn rehearse_layout(
