@@ -14,3 +14,10 @@ expect_line 'Blocks read back as written 416667300 416667300'
 # Both disks of the only mirror fail at once, which gives the longest list of lost stripes.
 simulate 3 2 --stripes 250000000 --second 1 --after 0s
 expect_line 'Stripes lost 83333334 250000002'
+
+# A plan at the limit, and one with the most trials.
+report=$(timeout 600 "$PROGRAM" plan 36 6 --stripes 83333333 --batches 8 --rates 200 --trials 2)
+expect_line 'Conventional: use --batch 8 --rate 200 --buffer 250ms.'
+
+report=$(timeout 600 "$PROGRAM" plan 3 2 --stripes 3 --interruptions 0 --trials 1000000)
+expect_line 'Each setting meets 1,000,000 trials, failing 3 of the 3 disks.'
