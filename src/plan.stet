@@ -22,6 +22,28 @@ pub data Advice { buffer: Delay, choice: Choice }
 pub data Plan { as_given: Survey, declustered: Advice, conventional: Advice }
 
 pub fn make(design: Design, trials: Trials, settings: [Setting], margin: Delay) -> Plan {
+  claim if succeeds and trials.survey(design, settings) returns survey {
+    identical(result.as_given, survey)
+  }
+
+  // The buffer is the one that was given, or that doubled up to four times.
+  claim if succeeds {
+    every advice in [result.declustered, result.conventional] {
+      any times in [1, 2, 4, 8, 16] { advice.buffer == trials.base.station.buffer * times }
+    }
+  }
+
+  // Each layout's advice is the right choice from a survey at the buffer that it names.
+  claim if succeeds
+      and with_buffer(trials, result.declustered.buffer).survey(design, settings) returns survey {
+    is_right(result.declustered.choice, survey.declustered, margin)
+  }
+
+  claim if succeeds
+      and with_buffer(trials, result.conventional.buffer).survey(design, settings) returns survey {
+    is_right(result.conventional.choice, survey.conventional, margin)
+  }
+
   var buffer = trials.base.station.buffer
   as_given = trials.survey(design, settings)
   var declustered = Advice { buffer, choice: choose(as_given.declustered, margin) }
@@ -50,7 +72,54 @@ fn with_buffer(trials: Trials, buffer: Delay) -> Trials {
   Trials { ..trials, base: Scenario { ..trials.base, station } }
 }
 
+spec fn is_safe(summary: Summary, margin: Duration) -> Bool {
+  summary.least_slack is some(slack) and slack >= margin
+}
+
+spec fn describes(chosen: SafeSetting, summary: Summary) -> Bool {
+  chosen.setting == summary.setting
+    and chosen.longest_rebuild == summary.longest_rebuild
+    and chosen.least_slack == summary.least_slack
+    and chosen.tightest_trial == summary.tightest_trial
+}
+
+// Ties go to more slack, then the smaller batch, then the lower rate.
+spec fn beats(other: Summary, chosen: SafeSetting) -> Bool {
+  slack = other.least_slack else return false
+  if other.longest_rebuild != chosen.longest_rebuild {
+    return other.longest_rebuild < chosen.longest_rebuild
+  }
+
+  if slack != chosen.least_slack { return slack > chosen.least_slack }
+  if other.setting.batch != chosen.setting.batch {
+    return other.setting.batch < chosen.setting.batch
+  }
+
+  other.setting.rate < chosen.setting.rate
+}
+
+spec fn is_right(choice: Choice, summaries: [Summary], margin: Duration) -> Bool {
+  match choice {
+    :best(best) => (any summary in summaries {
+      is_safe(summary, margin) and describes(best, summary)
+    }) and every other in summaries { not (is_safe(other, margin) and beats(other, best)) }
+    :none_safe => (every summary in summaries { not is_safe(summary, margin) })
+      and any summary in summaries { summary.least_slack is not none }
+    :all_unread => every summary in summaries { summary.least_slack is none }
+  }
+}
+
 fn choose(summaries: [Summary], margin: Delay) -> Choice {
+  claim is_right(result, summaries, margin)
+
+  // Whatever the rule, the advised setting read audio in every trial, and none of it was late.
+  claim if result is :best(best) {
+    any summary in summaries {
+      summary.setting == best.setting
+        and every trial in summary.history { trial.least_slack is not none and trial.late == 0 }
+    }
+  }
+
   if summaries.all(summary => summary.least_slack is none) { return :all_unread }
 
   safe = summaries.filter_map(summary => as_safe(summary, margin))

@@ -1,11 +1,18 @@
 import ./catalog
 import ./drives { Timing }
+import ./playout { Tally }
 import ./rebuild { Policy }
 import ./samples { Sample }
 import ./simulation { Outcome, Rehearsal }
 
 fn row(batch: Int, rate: Int, took: Duration, least_slack: Duration?) -> Summary {
-  Summary(Setting { batch, rate }, Rehearsal { took, late: 0, least_slack })
+  tally = Tally {
+    reads: Int(least_slack is not none),
+    late: Int((least_slack else 0s) < 0s),
+    least_slack,
+  }
+
+  Summary(Setting { batch, rate }, Rehearsal(took, tally))
 }
 
 test "the quickest safe setting is chosen, and ties go to slack, then batch, then rate" {

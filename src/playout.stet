@@ -50,6 +50,10 @@ pub type Playout {
   claim @tally.missing == @history.count(read => read.arrived_at is none)
   claim @tally.first_late.size == min(@tally.late, max(@max_listed, 0))
 
+  // There's a least slack once a read has arrived, and it's negative once one is late.
+  claim (@tally.least_slack is none) == (@tally.reads == @tally.missing)
+  claim (@tally.late > 0) == (@tally.least_slack is some(least) and least < 0s)
+
   // The least slack is some read's, and no read has less.
   claim if @tally.least_slack is some(least) {
     any made in @history { slack_of(made) == least }

@@ -231,7 +231,19 @@ fn count_intact_blocks(array: Array) -> Int {
 }
 
 // The figures that a plan needs from one layout's run.
-pub data Rehearsal { took: Duration, late: Int, least_slack: Duration? }
+pub type Rehearsal {
+  pub readonly took: Duration,
+  pub readonly late: Int,
+  pub readonly least_slack: Duration?,  // It's none if no audio was read.
+}
+  claim if @least_slack is some(slack) and slack >= 0s { @late == 0 }
+
+pub fn Rehearsal.new(took: Duration, tally: Tally) -> Rehearsal {
+  proved require (tally.least_slack is none) == (tally.reads == 0)
+  proved require if tally.least_slack is some(slack) and slack >= 0s { tally.late == 0 }
+
+  Rehearsal { took, late: tally.late, least_slack: tally.least_slack }
+}
 
 pub data Rehearsals { declustered: List<Rehearsal>, conventional: List<Rehearsal> }
 
@@ -278,13 +290,7 @@ fn rehearse_layout(
     repairs = world.run(Scenario { ..scenario, policy })
     if world.elapsed() > end_of_clock { fail TooLong {} }
 
-    tally = world.playout.tally
-    rehearsals.push(Rehearsal {
-      took: repairs[0].took,
-      late: tally.late,
-      least_slack: tally.least_slack,
-    })
-
+    rehearsals.push(Rehearsal(repairs[0].took, world.playout.tally))
     array = take world.array
   }
 

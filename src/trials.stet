@@ -61,9 +61,42 @@ pub fn Trials.scenario(self, number: Int, disks: DiskCount) -> Scenario {
   Scenario { ..@base, station, failed_disk: number % disks }
 }
 
+fn Trials.policies(self, settings: [Setting]) -> List<Policy> {
+  settings.map(setting => Policy { ..@base.policy, batch: setting.batch, rate: setting.rate })
+}
+
+spec fn lists_each(summaries: [Summary], settings: [Setting], trials: Int) -> Bool {
+  summaries.size == settings.size and every i in 0..settings.size {
+    summaries[i].setting == settings[i] and summaries[i].history.size == trials
+  }
+}
+
+spec fn records(summaries: [Summary], number: Int, rehearsals: [Rehearsal]) -> Bool {
+  summaries.size == rehearsals.size
+    and every i in 0..summaries.size { summaries[i].history.get(number) == rehearsals[i] }
+}
+
 pub fn Trials.survey(self, design: Design, settings: [Setting]) -> Survey {
-  policies =
-    settings.map(setting => Policy { ..@base.policy, batch: setting.batch, rate: setting.rate })
+  // Every setting, in both layouts, is summed up from the same trials, and from all of them.
+  claim if succeeds {
+    lists_each(result.declustered, settings, @count)
+      and lists_each(result.conventional, settings, @count)
+  }
+
+  claim if succeeds {
+    every number in 0..@count {
+      if simulation.rehearse(
+        design,
+        @scenario(number, design.disks),
+        @policies(settings),
+      ) returns both {
+        records(result.declustered, number, both.declustered)
+          and records(result.conventional, number, both.conventional)
+      }
+    }
+  }
+
+  policies = @policies(settings)
   first = simulation.rehearse(design, @scenario(0, design.disks), policies)
   var survey = Survey {
     declustered: List.filled_by(settings.size, i => Summary(settings[i], first.declustered[i])),
@@ -71,14 +104,32 @@ pub fn Trials.survey(self, design: Design, settings: [Setting]) -> Survey {
   }
 
   for number in 1..@count {
-    both = simulation.rehearse(design, @scenario(number, design.disks), policies)
-    for i in 0..settings.size {
-      survey.declustered[i].add(number, both.declustered[i])
-      survey.conventional[i].add(number, both.conventional[i])
+    invariant lists_each(survey.declustered, settings, number)
+    invariant lists_each(survey.conventional, settings, number)
+    invariant every done in 0..number {
+      if simulation.rehearse(design, @scenario(done, design.disks), policies) returns ran {
+        records(survey.declustered, done, ran.declustered)
+          and records(survey.conventional, done, ran.conventional)
+      }
     }
+
+    both = simulation.rehearse(design, @scenario(number, design.disks), policies)
+    add_trial(edit survey.declustered, number, both.declustered)
+    add_trial(edit survey.conventional, number, both.conventional)
   }
 
   survey
+}
+
+fn add_trial(edit summaries: [Summary], number: Int, rehearsals: [Rehearsal]) {
+  proved require rehearsals.size == summaries.size
+  proved require every summary in summaries { summary.history.size == number }
+  claim every i in 0..summaries.size {
+    summaries[i].setting == (old summaries)[i].setting
+      and summaries[i].history == (old summaries)[i].history + [rehearsals[i]]
+  }
+
+  for i, edit summary in summaries { summary.add(number, rehearsals[i]) }
 }
 
 pub fn Summary.new(setting: Setting, first: Rehearsal) -> Summary {

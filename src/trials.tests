@@ -1,9 +1,14 @@
 import ./drives { Timing }
+import ./playout { Tally }
 import ./samples { Sample }
 import ./catalog
 
 fn summary_of(slacks: [Duration?]) -> Summary {
-  trials = slacks.map(least_slack => Rehearsal { took: 1s, late: 2, least_slack })
+  trials = slacks.map(least_slack => {
+    reads = Int(least_slack is not none)
+    Rehearsal(1s, Tally { reads, late: Int((least_slack else 0s) < 0s), least_slack })
+  })
+
   var summary = Summary(Setting { batch: 1, rate: 1 }, trials[0])
   for number in 1..trials.size { summary.add(number, trials[number]) }
   summary
@@ -23,7 +28,7 @@ test "one trial that reads no audio leaves a setting unread, and the others stil
   var slacks: List<Duration?> = [-1ms, -2ms, -3ms]
   slacks[each(0..3)] = none
   summary = summary_of(slacks)
-  expect summary.least_slack is none and summary.late == 6
+  expect summary.least_slack is none and summary.late == 2
 }
 
 const base = Scenario {
