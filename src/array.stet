@@ -260,6 +260,19 @@ pub proof fn one_rebuild_makes_it_whole(array: Array, failed: Int) {
   claim array.is_whole()
 }
 
+// A rebuilt array can't be told from a new one.
+pub proof fn whole_arrays_are_equal(a: Array, b: Array, failed: Int) {
+  require a.layout == b.layout, 0 <= failed < a.layout.disks
+  require a.is_whole_except(failed), a.is_rebuilt(failed)
+  require b.is_whole_except(failed), b.is_rebuilt(failed)
+  claim identical(a, b)
+
+  prove every disk in 0..a.disks.size { a.disks[disk] == b.disks[disk] } by {
+    prove a.disks[disk].slots == b.disks[disk].slots
+    prove a.disks[disk].is_hole == b.disks[disk].is_hole
+  }
+}
+
 pub proof fn one_failure_loses_nothing(array: Array, failed: Int, stripe: Int) {
   require array.is_whole_except(failed), 0 <= stripe < array.layout.stripes()
   claim not array.lacks_two(stripe)
@@ -280,6 +293,7 @@ pub proof fn one_failure_loses_nothing(array: Array, failed: Int, stripe: Int) {
 // Fills the disks with the made-up audio and its parity.
 pub fn Array.new(take layout: Layout) -> Array {
   claim result.layout == old layout and every disk: Int { result.is_whole_except(disk) }
+  claim every disk in 0..result.layout.disks { result.is_rebuilt(disk) }
 
   var disks = List<Disk>()
   for disk in 0..layout.disks {

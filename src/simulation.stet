@@ -3,7 +3,7 @@ import parallel
 import ./array {
   Array, DoubleFailure, one_disk_ruins_nothing, one_failure_loses_nothing,
   one_rebuild_makes_it_whole, rebuilding_destroys_no_more, second_failure_destroys,
-  spared_blocks_are_readable, two_rebuilds_recover_the_rest,
+  spared_blocks_are_readable, two_rebuilds_recover_the_rest, whole_arrays_are_equal,
 }
 import ./audio
 import ./design { Design }
@@ -161,8 +161,13 @@ fn simulate_layout(take layout: Layout, scenario: Scenario, library_blocks: Int)
     result.lost_stripes.is_empty()
   }
 
-  var world = World(Array(layout), scenario, library_blocks)
-  repairs = world.run(scenario)
+  claim if play(Array(old layout), scenario, library_blocks) returns played {
+    result.repairs == played.1
+      and result.playout == played.0.playout.tally
+      and result.elapsed == played.0.elapsed()
+  }
+
+  (world, repairs) = play(Array(layout), scenario, library_blocks)
   prove every stripe in 0..layout.stripes() {
     if scenario.second_failure is none { not world.array.lacks_two(stripe) }
   } by {
@@ -197,6 +202,14 @@ fn simulate_layout(take layout: Layout, scenario: Scenario, library_blocks: Int)
     array: proof_only(world.array),
     layout,
   }
+}
+
+fn play(take array: Array, scenario: Scenario, library_blocks: Int) -> (World, List<Repair>) {
+  proved require array.is_whole_except(scenario.failed_disk)
+
+  var world = World(array, scenario, library_blocks)
+  repairs = world.run(scenario)
+  (world, repairs)
 }
 
 fn late_without_failure(
@@ -245,6 +258,16 @@ pub fn Rehearsal.new(took: Duration, tally: Tally) -> Rehearsal {
   Rehearsal { took, late: tally.late, least_slack: tally.least_slack }
 }
 
+// It has the full simulation's figures, and `simulate` wouldn't refuse that for its length.
+pub spec fn Rehearsal.agrees_with(self, outcome: Outcome) -> Bool {
+  outcome.repairs.size == 1
+    and @took == outcome.repairs[0].took
+    and @late == outcome.playout.late
+    and @least_slack == outcome.playout.least_slack
+    and (@least_slack is none) == (outcome.playout.reads == 0)
+    and outcome.elapsed <= end_of_clock
+}
+
 pub data Rehearsals { declustered: List<Rehearsal>, conventional: List<Rehearsal> }
 
 // A run has gone past `end_of_clock`.
@@ -256,6 +279,15 @@ pub fn rehearse(design: Design, scenario: Scenario, policies: [Policy]) -> Rehea
   require scenario.second_failure is none
   claim if succeeds {
     result.declustered.size == policies.size and result.conventional.size == policies.size
+  }
+
+  claim if succeeds {
+    every i in 0..policies.size {
+      if compare(design, Scenario { ..scenario, policy: policies[i] }) returns full {
+        result.declustered[i].agrees_with(full.declustered)
+          and result.conventional[i].agrees_with(full.conventional)
+      }
+    }
   }
 
   declustered = Layout.declustered(design, scenario.stripes)
@@ -281,17 +313,39 @@ fn rehearse_layout(
 ) -> List<Rehearsal> {
   proved require scenario.second_failure is none
 
-  var array = Array(layout), rehearsals = List<Rehearsal>()
-  for policy in policies {
-    // A rebuild leaves the array whole, so the next can use it again.
-    invariant array.is_whole_except(scenario.failed_disk)
+  claim if succeeds {
+    result.size == policies.size and every i in 0..policies.size {
+      if simulate_layout(
+        old layout,
+        Scenario { ..scenario, policy: policies[i] },
+        library_blocks,
+      ) returns outcome {
+        result[i].agrees_with(outcome)
+      }
+    }
+  }
 
-    var world = World(array, scenario, library_blocks)
-    repairs = world.run(Scenario { ..scenario, policy })
+  var array = Array(layout), rehearsals = List<Rehearsal>()
+  spec fresh = array
+  for at, policy in policies {
+    // A rebuild leaves the array as good as new, so the next can use it again.
+    invariant identical(array, fresh) and rehearsals.size == at
+    invariant every i in 0..at {
+      if simulate_layout(
+        old layout,
+        Scenario { ..scenario, policy: policies[i] },
+        library_blocks,
+      ) returns outcome {
+        rehearsals[i].agrees_with(outcome)
+      }
+    }
+
+    (world, repairs) = play(array, Scenario { ..scenario, policy }, library_blocks)
     if world.elapsed() > end_of_clock { fail TooLong {} }
 
     rehearsals.push(Rehearsal(repairs[0].took, world.playout.tally))
     array = take world.array
+    proof whole_arrays_are_equal(array, fresh, scenario.failed_disk)
   }
 
   rehearsals
@@ -334,6 +388,7 @@ fn World.run(edit self, scenario: Scenario) -> List<Repair> {
   } else {
     @array.is_whole_except(scenario.failed_disk)
       and @array.is_whole()
+      and @array.is_rebuilt(scenario.failed_disk)
       and @playout.tally.missing == old @playout.tally.missing
   }
 
