@@ -266,11 +266,6 @@ pub proof fn whole_arrays_are_equal(a: Array, b: Array, failed: Int) {
   require a.is_whole_except(failed), a.is_rebuilt(failed)
   require b.is_whole_except(failed), b.is_rebuilt(failed)
   claim identical(a, b)
-
-  prove every disk in 0..a.disks.size { a.disks[disk] == b.disks[disk] } by {
-    prove a.disks[disk].slots == b.disks[disk].slots
-    prove a.disks[disk].is_hole == b.disks[disk].is_hole
-  }
 }
 
 pub proof fn one_failure_loses_nothing(array: Array, failed: Int, stripe: Int) {

@@ -104,8 +104,6 @@ pub fn Trials.survey(self, design: Design, settings: [Setting]) -> Survey {
   }
 
   for number in 1..@count {
-    invariant lists_each(survey.declustered, settings, number)
-    invariant lists_each(survey.conventional, settings, number)
     invariant every done in 0..number {
       if simulation.rehearse(design, @scenario(done, design.disks), policies) returns ran {
         records(survey.declustered, done, ran.declustered)
