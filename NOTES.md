@@ -14,8 +14,8 @@ None.
    playout and the same failures.
 6. A size that's suggested can really be built.
 7. A second failure after the first rebuild has ended loses no stripe.
-8. With the options that `plan` advises, `simulate` says that the music keeps playing in that layout,
-   in every trial.
+8. With the options that `plan` advises, `simulate` says that the music keeps playing in that
+   layout, in every trial.
 9. At the advised buffer, no safe setting has a shorter longest rebuild than the advised one.
 10. In a plan, every setting and both layouts face the same trials, and every late read is counted.
 
@@ -66,17 +66,17 @@ None.
   progress toward the throttle, the next checkpoint and the next interruption.
 - Extra time can pass 100% in a tiny run with two failures. A read that's asked for just before the
   first rebuild ends may be served in the wait, which isn't in the time that it's a share of.
-- `plan` takes `simulate`'s options, with their defaults and limits, but refuses `--batch`, `--rate`,
-  `--fail`, `--second`, `--after` and `--all`. `plan --help` gives the ranges of its own.
-- The order of `--batches` and `--rates`, and any repeats in them, don't matter. An empty or bad item
-  is refused, and so is a `--seed` that would pass 64 bits by the last trial.
+- `plan` takes `simulate`'s options, with their defaults and limits, but refuses `--batch`,
+  `--rate`, `--fail`, `--second`, `--after` and `--all`. `plan --help` gives the ranges of its own.
+- The order of `--batches` and `--rates`, and any repeats in them, don't matter. An empty or bad
+  item is refused, and so is a `--seed` that would pass 64 bits by the last trial.
 - `plan` refuses what `simulate` would, in the same words. One trial that would pass 36,000 years
   refuses the whole plan, in either layout and at any buffer that's tried.
 - A setting is `unread` in a layout if any one trial reads no audio there, and then it's never safe.
   Its other trials' late reads still count. If every setting is `unread`, no longer buffer is tried.
 - The advice compares unrounded times. Ties go to more slack, then the smaller batch, then the lower
   rate. It names the earliest trial that has the least slack.
-- If no setting is safe in a layout, the buffer is doubled up to four times, until one is. A doubling
-  that would pass 24h isn't tried. The table always shows the buffer as given.
+- If no setting is safe in a layout, the buffer is doubled up to four times, until one is. A
+  doubling that would pass 24h isn't tried. The table always shows the buffer as given.
 - The options in the advice can be pasted into `simulate`, so a buffer is in exact milliseconds.
 - `plan 36 6` takes two minutes at most, and a large plan at most twice `simulate`'s memory.

@@ -13,6 +13,7 @@ each survivor's extra load and any late audio reads, beside those of conventiona
     tmp/decluster simulate 36 6 --batch 16 --rate 50 --interruptions 20
     tmp/decluster simulate 13 4 --stripes 1000 --second 2 --after 1s --all
     tmp/decluster simulate --help
+    tmp/decluster plan 36 6                # find a throttle that's safe, in about 40 seconds
 
 Part of the report of `simulate 36 6`:
 
@@ -28,6 +29,43 @@ Part of the report of `simulate 36 6`:
 It exits with 0 after any report, 1 if it has no design for the size, 2 for a bad command line or
 a run that's too large or would last over 36,000 simulated years, counting any that are skipped, and
 3 if the report couldn't be written.
+
+## Planning a rebuild
+One run can be lucky. `plan` tries each of `--batches` with each of `--rates`, and puts every such
+*setting* through the same `--trials`. Trial i, counted from 0, is the `simulate` run that fails
+disk i modulo DISKS, with the seed plus i. For each layout, the table gives the longest rebuild, the
+total of late reads and the least *slack*, which is how long before it's needed a read arrives. The
+slack is negative if a read was late, and `unread` if any trial read no audio.
+
+Part of the report of `plan 36 6`, which took 40 seconds on two cores, and a minute on one:
+
+    Each setting meets 36 trials, failing 36 of the 36 disks.
+
+                 declustered                   conventional
+    Batch  Rate      rebuild  late      slack       rebuild   late       slack
+        8   200       24m31s     0  180.034ms        20m40s      0   160.561ms
+       16   200       21m24s     0  163.927ms        19m36s      0   114.743ms
+       32   200       19m51s     0   85.744ms        19m03s      0    15.106ms
+       64   200       19m04s   220  -56.077ms        18m46s  7,671  -171.237ms
+
+    Declustered: use --batch 32 --rate 200 --buffer 250ms.
+      The rebuild takes up to 19m51s. The least slack is 85.744ms, with --fail 14 --seed 15.
+
+    Conventional: use --batch 16 --rate 200 --buffer 250ms.
+      The rebuild takes up to 19m36s. The least slack is 114.743ms, with --fail 34 --seed 35.
+
+A setting is *safe* if its least slack is at least `--margin`, and the advice is the safe one whose
+longest rebuild is shortest. If there's none, it tries again with the buffer doubled, up to four
+times. To replay the tightest trial, paste the advice's options into `simulate`, with any others
+that it shares with the plan.
+
+**Safe means safe in these trials.** Another seed, a second failure or a real disk may do worse.
+With `36 6 --batch 36 --rate 160`, the groups play on through the first 13 trials, and stop three
+times in the full 36. So leave a margin, and ask for more trials if it's close.
+
+A plan's time grows with the settings times the trials, and each doubling takes as long again. It
+needs about as much memory as `simulate`, or up to twice as much with huge batches, however many
+trials it has. The table adds some 600 bytes for each setting.
 
 ## The model
 - **Designs.** It takes the smallest that it can get from projective planes, complete designs,
@@ -58,9 +96,9 @@ with `--all`. Nothing checks that the machine has that much, so a smaller one ma
 run also takes time for each audio read, so a huge number of streams or pauses is slow.
 
 ## What's proved
-Most of these are claims on `compare`, in src/simulation.stet. They're about the figures that it
-returns, so reading the options and printing those figures are only tested. So is the absence of
-panics.
+Most of these are claims on `compare`, in src/simulation.stet, or on `make`, in src/plan.stet.
+They're about the figures that those return, so reading the options and printing those figures are
+only tested. So is the absence of panics.
 - No stripe puts two of its pieces on one disk, in either layout.
 - In the declustered layout that's simulated, every pair of disks shares equally many stripes. The
   function that gives the report that figure counts them exactly.
@@ -86,15 +124,27 @@ panics.
   and how long the gap lasts.
 - The verdict is "the music keeps playing" exactly when some audio was read, none was late and no
   stripe was lost. After any late read, it says that the music stops.
-- No simulation is started with `--stripes` times the width over 500,000,000. That those up to the
-  limit are allowed is only tested, and slow/largest.sh runs two of the largest.
+- Playout's least slack is that of a read that it made, and no read has less.
+- A plan takes a shortcut, but each trial gives it the rebuild time, late reads and least slack that
+  `simulate` would find. No plan is made if a trial behind its table or advice passes 36,000 years.
+- Every setting and both layouts face the same trials, and all of them. The longest rebuild, the
+  total of late reads, the least slack and the earliest trial with that slack are exact. That each
+  batch is paired with each rate, and that a trial gets the right disk, seed, batch, rate and
+  buffer, is only tested.
+- The advised setting is safe at the advised buffer, and in every trial there it read some audio and
+  none was late. No safe setting has a shorter longest rebuild, or wins a tie with it. A plan says
+  that none is safe, or that all are unread, only if that's so at the last buffer that it tried.
+- The table is for the buffer as given, and the advice for that buffer doubled at most four times.
+  That it's doubled just as far as is needed and allowed is only tested.
+- No simulation or plan is started with `--stripes` times the width over 500,000,000. That those up
+  to the limit are allowed is only tested, and slow/largest.sh runs three of the largest.
 - Asking for a suggested size gives the suggested design, and it differs in only the disks or only
   the width. That there are suggestions, and that they're the nearest, is only tested.
 
 ## What's checked as it runs
 - Every design is checked before it's used, and that check is proved to pass only those in which
   each pair of disks shares equally many blocks. The constructions themselves are only tested.
-- Every audio read, and every block at the end, is compared with what was written.
+- Every audio read is compared with what was written. So is every block at the end of `simulate`.
 
 ## What's only tested
 - Timing, throttling, the spacing of interruptions, extra load and "Late with no failure". Besides
@@ -102,4 +152,6 @@ panics.
   src/plain.tests. The timing model hasn't been compared with real disks.
 - Which disks form the conventional groups, and how parity rotates.
 - Which sizes have a design, and that it's the smallest that the families give.
+- That the advice can be pasted into `simulate`, and that a plan is refused only when it should be.
+  slow/plan.sh holds `plan 36 6` to two minutes. Memory is only measured by hand.
 - The command line, the exit codes and the rest of the report's wording.
