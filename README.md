@@ -126,7 +126,7 @@ only tested. So is the absence of panics.
   stripe was lost. After any late read, it says that the music stops.
 - Playout's least slack is that of a read that it made, and no read has less.
 - A plan takes a shortcut, but each trial gives it the rebuild time, late reads and least slack that
-  `simulate` would find. No plan is made if a trial behind its table or advice passes 36,000 years.
+  `simulate` would find.
 - Every setting and both layouts face the same trials, and all of them. The longest rebuild, the
   total of late reads, the least slack and the earliest trial with that slack are exact. That each
   batch is paired with each rate, and that a trial gets the right disk, seed, batch, rate and
@@ -152,6 +152,6 @@ only tested. So is the absence of panics.
   src/plain.tests. The timing model hasn't been compared with real disks.
 - Which disks form the conventional groups, and how parity rotates.
 - Which sizes have a design, and that it's the smallest that the families give.
-- That the advice can be pasted into `simulate`, and that a plan is refused only when it should be.
-  slow/plan.sh holds `plan 36 6` to two minutes. Memory is only measured by hand.
+- That the advice can be pasted into `simulate`, and when a plan is refused, as it is if any trial
+  passes 36,000 years. slow/plan.sh holds `plan 36 6` to two minutes. Memory is measured by hand.
 - The command line, the exit codes and the rest of the report's wording.
