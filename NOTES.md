@@ -1,7 +1,10 @@
 # Notes
 
 ## Open questions about the spec
-None.
+- Should a capacity that isn't a whole number of the design's repeats be rounded down, or refused?
+  The ticket's DISKS times N over WIDTH stripes would then end partway through a repeat, and break
+  rule 2, and rounding up would break rule 11. For now it's rounded down, so `13 4 --capacity 403`
+  has 1,300 stripes and not 1,309, and the report says that the fullest disk holds 400.
 
 ## Rules that must always hold
 1. No stripe puts two of its pieces on one disk.
@@ -18,6 +21,9 @@ None.
    layout, in every trial.
 9. At the advised buffer, no safe setting has a shorter longest rebuild than the advised one.
 10. In a plan, every setting and both layouts face the same trials, and every late read is counted.
+11. No disk in the declustered layout holds more pieces than `--capacity`.
+12. The line on capacity gives the true counts for the layouts that were simulated.
+13. A plan's advice can be replayed in `simulate` with the same `--capacity`.
 
 ## Other rules
 - There are 3 to 256 disks, numbered from 0, since a disk's number is one byte. `simulate --help`
@@ -25,6 +31,11 @@ None.
 - The limit on `--stripes` goes by the number as given, before it's rounded up. It's checked before
   a design is sought, and the refusal gives the most for that width. A number that doesn't fit in 64
   bits is just called out of range.
+- `--capacity` is from 1 to 500,000,000 over DISKS, as given, before it's rounded down. That's
+  checked before a design is sought, and any other value's refusal gives the most for those disks.
+- A capacity that's too small for one repeat of the design is refused, with the least that would do.
+- `--capacity` with `--stripes` is refused before any other mistake, even if a value is the default
+  or isn't a number.
 - A size has no design if the width isn't below the disk count, or if no family gives one whose
   blocks name at most 4,194,304 disks in all. One may still exist in theory.
 - A suggestion changes only the disk count or only the width. Fewer disks, more disks, narrower and
@@ -34,8 +45,9 @@ None.
 - Conventional groups keep the design's width, and the disks that are left over stay idle. So the
   groups hold as many stripes on fewer disks, and each disk has more to rebuild. The disk that fails
   first is never an idle one. The second may be, and then its rebuild time is shown as "idle".
-- Each layout rounds the stripes up to whole repeats of its pattern, so the groups may have a few
-  more than the design. Those few are rebuilt, but not played.
+- The design rounds `--stripes` up to whole repeats, and `--capacity` down. The groups round the
+  design's stripes up to whole repeats of their own, so they may have a few more. Those few are
+  rebuilt, and count toward the fullest disk, but aren't played.
 - Parity rotates among a stripe's disks. It's exactly even only if the number of repeats is a
   multiple of the width.
 - A dead disk is rebuilt on a blank spare that takes its place at once. So declustering lightens the
