@@ -8,6 +8,7 @@ import random
 import ./design { Block, Design, DiskCount, Width, blocks_with, is_disk_set }
 
 pub type StripeCount = Int where 1 <= it <= 1 << 48
+pub type Capacity = Int where 1 <= it <= 1 << 40  // of one disk, in pieces
 
 // A stripe has a piece at each position from 0 to the width. One is parity, and the rest are audio.
 pub data Piece { stripe: Int, position: Int }
@@ -95,6 +96,15 @@ pub spec fn Layout.each_pair_shares(self, stripes: Int) -> Bool {
   }
 }
 
+// Returns the most stripes that fit on disks with room for `capacity` pieces each, or none if no
+// repeat of the design does. Part of a repeat would leave some pairs sharing more than others.
+pub fn stripes_that_fit(design: Design, capacity: Capacity) -> StripeCount? {
+  stripes = design.disks * capacity / design.width
+  repeats = stripes / design.blocks.size
+  if repeats == 0 { return none }
+  repeats * design.blocks.size
+}
+
 // Has at least `stripes` stripes. It takes whole repeats of the design to keep the pairs equal.
 pub fn Layout.declustered(design: Design, stripes: StripeCount) -> Layout {
   spec repeats = stripes.ceil_div(design.blocks.size)
@@ -169,6 +179,11 @@ pub fn Layout.stripes(self) -> Int { @repeats * @places.size }
 
 // Returns how many pieces the disk holds.
 pub fn Layout.slots(self, disk: Int) -> Int { @repeats * @pieces[disk].size }
+
+// Returns how many pieces the fullest disk holds.
+pub fn Layout.most_slots(self) -> Int {
+  List.filled_by(@disks, disk => @slots(disk)).max() else panic("a layout has disks")
+}
 
 pub fn Layout.shared_stripes(self, a: Int, b: Int) -> Int {
   claim result == @stripes_with(a, b)

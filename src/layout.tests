@@ -1,3 +1,4 @@
+import ./catalog
 import ./samples { FewStripes, Sample, disks_of }
 
 test "no stripe has two pieces on one disk" (sample: Sample, stripes: FewStripes) {
@@ -59,4 +60,37 @@ test "conventional groups leave spare disks idle, but not the one that's named" 
     == [[0, 1, 2], [3, 4, 5], [0, 1, 2]]
   expect plain.slots(6) == 0 and plain.slots(7) == 0
   expect disks_of(Layout.conventional(8, 3, 3, 7), 1) == [3, 4, 7]
+}
+
+// Counts the pieces on each disk, stripe by stripe.
+fn pieces_by_disk(layout: Layout) -> List<Int> {
+  var counts = List.filled(layout.disks, 0)
+  for stripe in 0..layout.stripes() {
+    for disk in disks_of(layout, stripe) { counts[disk] += 1 }
+  }
+
+  counts
+}
+
+test "the fullest disk is the one with the most pieces" (sample: Sample, stripes: FewStripes) {
+  layout = sample.layout(stripes)
+  expect layout.most_slots() == pieces_by_disk(layout).max()
+}
+
+test "the fullest disk is found when some are idle" {
+  expect Layout.conventional(13, 4, 1300, each(0..13)).most_slots() == 434
+}
+
+test "a capacity gets as many whole repeats as fit" {
+  (disks, width) = each((3, 2), (5, 4), (6, 3), (7, 3), (7, 4), (9, 3), (10, 4), (13, 4))
+  design = (catalog.find(disks, width) else panic("it has a design")).design
+  for capacity in 1..=40 {
+    stripes = stripes_that_fit(design, capacity)
+    one_more = Layout.declustered(design, (stripes else 0) + 1)
+    expect pieces_by_disk(one_more).any(count => count > capacity)
+
+    if capacity % design.blocks_per_disk() == 0 { expect stripes == disks * capacity / width }
+    layout = Layout.declustered(design, stripes else continue)
+    expect layout.stripes() == stripes and pieces_by_disk(layout).all(count => count <= capacity)
+  }
 }
