@@ -3,8 +3,9 @@ import cli
 import io
 import ./catalog { Found }
 import ./comparison
-import ./design { DiskCount, Width }
+import ./design { Design, DiskCount, Width }
 import ./drives { Delay, Period, Timing, end_of_clock, max_years }
+import ./layout { Capacity }
 import ./plan
 import ./plan_report
 import ./playout { Station, StreamCount }
@@ -16,7 +17,8 @@ import ./trials { TrialCount, Trials }
 // How many late reads and lost stripes a report lists without --all.
 const short_list = 5
 
-// The most that --stripes times the width may be. Each piece takes some 18 bytes of memory.
+// The most that --stripes times the width may be, or --capacity times the disks. Each piece takes
+// some 18 bytes of memory.
 const max_pieces = 500_000_000
 
 // No run is started that's over the limit in README.md.
@@ -34,6 +36,8 @@ data DesignOptions {
 }
 
 data SimulateOptions {
+  // pieces that a disk has room for, with parity, in place of --stripes (1 to 500000000 / DISKS)
+  capacity: Text?,
   stripes: Stripes = 1_000_000,          // at most 500000000 / WIDTH, rounded up to whole repeats
   first: u8 = 0,                         // the disk that fails, counting from 0
   second: u8?,                           // another disk that fails
@@ -54,7 +58,7 @@ data SimulateOptions {
   where (second is none) == (after is none), "--second and --after go together",
     second != first, "--second is the disk that has already failed"
 
-const usual = SimulateOptions { second: none, after: none, all: false }
+const usual = SimulateOptions { capacity: none, second: none, after: none, all: false }
 
 data PlanOptions {
   batches: Numbers = Numbers { items: [8, 16, 32, 64] },  // to try as --batch, with commas
@@ -94,10 +98,51 @@ type Wait = Duration where it >= 0s
 
 Command is cli.Cli
 DesignOptions is cli.Cli
-SimulateOptions is cli.Cli { first as "--fail DISK", second as "--second DISK" }
+
+SimulateOptions is cli.Cli {
+  capacity as "--capacity N", first as "--fail DISK", second as "--second DISK"
+}
+
 PlanOptions is cli.Cli { batches as "--batches LIST", rates as "--rates LIST" }
 
 type NoDesign { disks: DiskCount, width: Width }
+
+// This looks at the words, since the parser stops at a bad value without seeing the other option.
+fn refuse_stripes_with_capacity() {
+  names = Env.args().map(word => "{word.cut('=').0}")
+  if names.has("--stripes") and names.has("--capacity") {
+    fail cli.invalid("decluster", "--capacity and --stripes can't be used together")
+  }
+}
+
+fn read_command() -> Command {
+  command = cli.read<Command>("decluster") catch e {
+    refuse_stripes_with_capacity()
+    fail e
+  }
+
+  refuse_stripes_with_capacity()
+  command
+}
+
+// The option is read as text, so that even a number past 64 bits is told the most that it can be.
+fn capacity_for(option: Text?, disks: DiskCount) -> Capacity? {
+  text = try option
+  most = max_pieces / disks
+  if text.to_int() is some(pieces) and 1 <= pieces <= most { return pieces }
+  fail cli.invalid("decluster", "--capacity must be an integer from 1 to {most} for {disks} disks")
+}
+
+// If there's a capacity, replaces the scenario's stripes with as many as fit.
+fn fit(scenario: Scenario, design: Design, capacity: Capacity?) -> Scenario {
+  room = capacity else return scenario
+  stripes = layout.stripes_that_fit(design, room) else {
+    least = design.blocks_per_disk()
+    fail cli.invalid("decluster", "--capacity must be at least {least} to hold the design once")
+  }
+
+  Scenario { ..scenario, stripes }
+}
 
 fn scenario_for(options: SimulateOptions, disks: DiskCount, width: Width) -> Scenario {
   if options.first >= disks {
@@ -182,12 +227,19 @@ fn run(command: Command) -> Text {
       text
     }
     :simulate(disks, width, options) => {
-      scenario = scenario_for(options, disks, width)
+      capacity = capacity_for(options.capacity, disks)
+      asked = scenario_for(options, disks, width)
       found = find_design(disks, width)
+      scenario = fit(asked, found.design, capacity)
       both = simulation.compare(found.design, scenario)
       if max(both.declustered.elapsed, both.conventional.elapsed) > end_of_clock { fail too_long() }
 
-      report.design_summary(found) + comparison.report(found.design, scenario, both)
+      var text = report.design_summary(found)
+      if capacity is some(room) {
+        text.add(report.capacity_line(room, both.declustered.layout, both.conventional.layout))
+      }
+
+      text + comparison.report(found.design, scenario, both)
     }
     :plan(disks, width, options) => {
       settings = trials.settings(options.batches.items, options.rates.items)
@@ -206,7 +258,7 @@ fn suggest_sizes(size: NoDesign) -> u8 {
 }
 
 fn main() -> u8 {
-  command = cli.read<Command>("decluster") catch e { return cli.report(e) }
+  command = read_command() catch e { return cli.report(e) }
   text = run(command) catch e {
     return match e {
       cli.Error(error) => cli.report(error)

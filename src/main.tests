@@ -738,3 +738,232 @@ test "the advice can be pasted into simulate, which keeps playing in every trial
     }
   })
 }
+
+test "a capacity fills the design's disks, and the groups may need more" with scenarios {
+  arguments = "simulate 13 4 --capacity 400"
+  stdout = """
+    Design for 13 disks and width 4: a projective plane.
+    It has 13 blocks. Each disk is in 4, and each pair of disks in 1.
+    Capacity is 400. The fullest disk holds 400 declustered, and 434 conventional.
+    Declustered: each pair of disks shares 100 stripes.
+    Conventional: 3 groups of 4 disks, and 1 left idle.
+    Disk 0 fails, with 32 streams playing. A rebuild meets 3 interruptions.
+
+                                 declustered  conventional
+    Stripes                            1,300         1,302
+    Time to rebuild disk 0             1m39s         1m40s
+    Pieces rebuilt again                 600           650
+    Survivors with extra load       12 of 12       3 of 12
+    Busiest one's extra time            4.1%          7.7%
+    Audio reads                          533           535
+    Late audio reads                       0             2
+    Late with no failure                   0             0
+    Reads of lost audio                    0             0
+    Stripes lost                           0             0
+    Blocks lost                            0             0
+    Blocks read back as written        3,900         3,906
+
+              declustered              conventional
+    Survivor  extra reads  extra time   extra reads  extra time
+           1          288        4.0%         1,203        7.6%
+           2          288        4.0%         1,203        7.6%
+           3          288        4.0%         1,203        7.7%
+           4          293        4.1%             0        0.0%
+           5          293        4.1%             0        0.0%
+           6          290        4.1%             0        0.0%
+           7          293        4.1%             0        0.0%
+           8          288        4.0%             0        0.0%
+           9          288        4.0%             0        0.0%
+          10          290        4.1%             0        0.0%
+          11          290        4.1%             0        0.0%
+          12          288        4.0%          idle           -
+
+    Declustered: the music keeps playing.
+
+    Conventional: the music stops 2 times, for up to 47.158ms.
+      At 32.766s, stream 24 waits 29.233ms.
+      At 33.228s, stream 10 waits 47.158ms.
+
+    """
+  with_tool(() => { expect run_command(arguments) == CommandResult { stdout } })
+}
+
+test "with no idle disk, both layouts fill the capacity" with scenarios {
+  arguments = "simulate 9 3 --capacity 1200 --fail 4 --pause 1s --block-time 1s"
+  stdout = """
+    Design for 9 disks and width 3: an orbit in a finite field.
+    It has 12 blocks. Each disk is in 4, and each pair of disks in 1.
+    Capacity is 1,200. The fullest disk holds 1,200 declustered, and 1,200 conventional.
+    Declustered: each pair of disks shares 300 stripes.
+    Conventional: 3 groups of 3 disks.
+    Disk 4 fails, with 32 streams playing. A rebuild meets 3 interruptions.
+
+                                 declustered  conventional
+    Stripes                            3,600         3,600
+    Time to rebuild disk 4           32.441s       32.636s
+    Pieces rebuilt again               1,800         1,800
+    Survivors with extra load         8 of 8        2 of 8
+    Busiest one's extra time           34.0%         61.0%
+    Audio reads                        1,037         1,044
+    Late audio reads                       0            27
+    Late with no failure                   0             0
+    Reads of lost audio                    0             0
+    Stripes lost                           0             0
+    Blocks lost                            0             0
+    Blocks read back as written        7,200         7,200
+
+              declustered              conventional
+    Survivor  extra reads  extra time   extra reads  extra time
+           0          784       33.8%             0        0.0%
+           1          788       34.0%             0        0.0%
+           2          787       33.9%             0        0.0%
+           3          788       34.0%         3,144       61.0%
+           5          788       34.0%         3,144       61.0%
+           6          787       33.9%             0        0.0%
+           7          788       34.0%             0        0.0%
+           8          784       33.8%             0        0.0%
+
+    Declustered: the music keeps playing.
+
+    Conventional: the music stops 27 times, for up to 64.558ms.
+      At 268.856ms, stream 20 waits 33.144ms.
+      At 741.359ms, stream 8 waits 40.641ms.
+      At 770.436ms, stream 0 waits 25.564ms.
+      At 801.709ms, stream 4 waits 8.291ms.
+      At 1.232s, stream 14 waits 29.755ms.
+      --all lists 22 more.
+
+    """
+  with_tool(() => { expect run_command(arguments) == CommandResult { stdout } })
+}
+
+test "a run that's sized by capacity can lose a second disk" with scenarios {
+  arguments = "simulate 7 3 --capacity 30 --fail 6 --second 2 --after 200ms --interruptions 0 "
+    + "--batch 4 --block-time 1s --all"
+  stdout = """
+    Design for 7 disks and width 3: a projective plane.
+    It has 7 blocks. Each disk is in 3, and each pair of disks in 1.
+    Capacity is 30. The fullest disk holds 30 declustered, and 35 conventional.
+    Declustered: each pair of disks shares 10 stripes.
+    Conventional: 2 groups of 3 disks, and 1 left idle.
+    Disk 6 fails, and disk 2 fails 200ms later, with 32 streams playing. A rebuild meets 0 interruptions.
+
+                                 declustered  conventional
+    Stripes                               70            70
+    Time to rebuild disk 6         321.827ms     370.695ms
+    Disk 2 fails during that             yes           yes
+    Time to rebuild disk 2         476.645ms     559.499ms
+    Pieces rebuilt again                   0             0
+    Survivors with extra load         7 of 7        4 of 7
+    Busiest one's extra time           40.3%         42.7%
+    Audio reads                           22            23
+    Late audio reads                       0             0
+    Late with no failure                   0             0
+    Reads of lost audio                    1             0
+    Stripes lost                           4             0
+    Blocks lost                            5             0
+    Blocks read back as written          135           140
+
+              declustered              conventional
+    Survivor  extra reads  extra time   extra reads  extra time
+           0           12       24.0%            40       41.9%
+           1           21       40.3%            40       42.7%
+           2            6       12.2%             0        0.0%
+           3           20       39.4%            36       32.4%
+           4           21       40.3%            36       30.5%
+           5           20       39.4%          idle           -
+           6            6       12.2%             0        0.0%
+
+    Declustered: 4 stripes are lost.
+      Stripe 47 is lost.
+      Stripe 54 is lost.
+      Stripe 61 is lost.
+      Stripe 68 is lost.
+
+    Conventional: the music keeps playing.
+
+    """
+  with_tool(() => { expect run_command(arguments) == CommandResult { stdout } })
+}
+
+test "a capacity is rounded down to whole repeats, and adds only its line" with scenarios {
+  // A repeat has 13 stripes, and puts 4 pieces on each disk.
+  cases = [
+    (4, 13, "4 declustered, and 5"),
+    (7, 13, "4 declustered, and 5"),
+    (401, 1300, "400 declustered, and 434"),
+    (403, 1300, "400 declustered, and 434"),
+    (404, 1313, "404 declustered, and 438"),
+  ]
+  with_tool(() => {
+    for (capacity, stripes, fullest) in cases {
+      var lines =
+        run_command("simulate 13 4 --stripes {stripes}").stdout.split('\n').map(l => "{l}")
+      lines.insert(2, "Capacity is {capacity}. The fullest disk holds {fullest} conventional.")
+      expect run_command("simulate 13 4 --capacity {capacity}")
+        == CommandResult { stdout: lines.join("\n") }
+    }
+  })
+}
+
+fn expect_capacity_refused(arguments: Str, reason: Str) {
+  result = run_command("simulate {arguments}")
+  expect result.exit_code == 2 and result.stdout == ""
+  expect result.stderr.contains("--capacity") and result.stderr.contains(reason)
+}
+
+test "a capacity that's out of range is refused before a design is sought, with the most it can be"
+    with scenarios {
+  // There's no design for 36 disks and width 18.
+  with_tool(() => {
+    for capacity in [
+      "13888889",
+      "{Int.max_value()}",
+      "99999999999999999999",
+      "0",
+      "-1",
+      "1.5",
+      "x",
+    ] {
+      expect_capacity_refused("36 18 --capacity {capacity}", " 13888888 ")
+    }
+
+    expect_capacity_refused("7 3 --capacity 0", " 71428571 ")
+    for size in ["36 18 --capacity 13888888", "3 256 --capacity 1"] {
+      expect run_command("simulate {size}").exit_code == 1
+    }
+  })
+}
+
+test "for any disks, a capacity is allowed up to 500 million pieces and no further" {
+  disks = each(3..=256)
+  most = 500_000_000 / disks
+  expect capacity_for("1", disks) == 1 and capacity_for("{most}", disks) == most
+  expect capacity_for("{most + 1}", disks) fails cli.Error { .. }
+}
+
+test "a capacity that's too small for one repeat is refused, with the least it can be"
+    with scenarios {
+  with_tool(() => {
+    expect_capacity_refused("13 4 --capacity 1", "at least 4 ")
+    expect_capacity_refused("13 4 --capacity 3", "at least 4 ")
+    expect_capacity_refused("36 6 --capacity 34", "at least 35 ")
+  })
+}
+
+test "--capacity is refused with --stripes, whatever their values" with scenarios {
+  with_tool(() => {
+    for stripes in ["1000000", "70", "0", "-1", "1000000000", "99999999999999999999", "x"] {
+      for capacity in ["30", "0"] {
+        expect_capacity_refused("7 3 --capacity {capacity} --stripes {stripes}", "together")
+        expect_capacity_refused("36 18 --stripes={stripes} --capacity={capacity}", "together")
+      }
+    }
+  })
+}
+
+test "the help describes --capacity" with scenarios {
+  with_tool(() => {
+    expect between(run_command("simulate --help").stdout, "--capacity N", "\n").contains("room for")
+  })
+}

@@ -1,6 +1,7 @@
 // Words the results for the engineer.
 import ./catalog { Family, Found }
 import ./design { Design, DiskCount, Width }
+import ./layout { Capacity, Layout }
 
 table family_name(family: Family) -> Str {
   :projective_plane => "a projective plane"
@@ -18,6 +19,12 @@ pub fn design_summary(found: Found) -> Text {
     + "It has {design.blocks.size.with_commas()} blocks. "
     + "Each disk is in {design.blocks_per_disk().with_commas()}, "
     + "and each pair of disks in {design.blocks_per_pair.with_commas()}.\n"
+}
+
+pub fn capacity_line(capacity: Capacity, declustered: Layout, conventional: Layout) -> Text {
+  "Capacity is {capacity.with_commas()}. "
+    + "The fullest disk holds {declustered.most_slots().with_commas()} declustered, "
+    + "and {conventional.most_slots().with_commas()} conventional.\n"
 }
 
 pub fn design_blocks(design: Design) -> Text {
