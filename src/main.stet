@@ -65,6 +65,8 @@ data PlanOptions {
   rates: Numbers = Numbers { items: [50, 100, 200] },  // to try as --rate, with commas
   trials: TrialCount?,  // each fails the next disk, with the next seed; DISKS by default
   margin: Delay = 50ms,  // the least slack that's safe
+  // pieces that a disk has room for, with parity, in place of --stripes (1 to 500000000 / DISKS)
+  capacity: Text?,
   stripes: Stripes = usual.stripes,  // at most 500000000 / WIDTH, rounded up to whole repeats
   interruptions: InterruptionCount = usual.interruptions,  // of each rebuild, evenly spaced
   pause: Delay = usual.pause,  // how long an interruption lasts
@@ -103,7 +105,9 @@ SimulateOptions is cli.Cli {
   capacity as "--capacity N", first as "--fail DISK", second as "--second DISK"
 }
 
-PlanOptions is cli.Cli { batches as "--batches LIST", rates as "--rates LIST" }
+PlanOptions is cli.Cli {
+  batches as "--batches LIST", rates as "--rates LIST", capacity as "--capacity N"
+}
 
 type NoDesign { disks: DiskCount, width: Width }
 
@@ -243,10 +247,20 @@ fn run(command: Command) -> Text {
     }
     :plan(disks, width, options) => {
       settings = trials.settings(options.batches.items, options.rates.items)
-      to_run = trials_for(options, disks, width)
+      capacity = capacity_for(options.capacity, disks)
+      asked = trials_for(options, disks, width)
       found = find_design(disks, width)
+      to_run = Trials { ..asked, base: fit(asked.base, found.design, capacity) }
       made = plan.make(found.design, to_run, settings, options.margin) catch _ { fail too_long() }
-      report.design_summary(found) + plan_report.report(disks, to_run, made)
+
+      var text = report.design_summary(found)
+      if capacity is some(room) {
+        // Whichever disk a trial fails, its fullest disks hold as much as the first trial's.
+        (declustered, conventional) = simulation.layouts(found.design, to_run.base)
+        text.add(report.capacity_line(room, declustered, conventional))
+      }
+
+      text + plan_report.report(disks, to_run, made)
     }
   }
 }

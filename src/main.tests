@@ -675,6 +675,7 @@ test "a plan answers as simulate does when that refuses, or has no design" with 
     ("36 6 --stripes 83333334", 2),
     ("36 18 --stripes 1000000000", 2),
     ("36 18", 1),
+    ("36 18 --capacity 13888888", 1),
     ("5 5", 1),
     ("2 2", 2),
     ("7 3 --stripes 0", 2),
@@ -910,6 +911,7 @@ fn expect_capacity_refused(arguments: Str, reason: Str) {
   result = run_command("simulate {arguments}")
   expect result.exit_code == 2 and result.stdout == ""
   expect result.stderr.contains("--capacity") and result.stderr.contains(reason)
+  expect run_command("plan {arguments}") == result
 }
 
 test "a capacity that's out of range is refused before a design is sought, with the most it can be"
@@ -964,6 +966,59 @@ test "--capacity is refused with --stripes, whatever their values" with scenario
 
 test "the help describes --capacity" with scenarios {
   with_tool(() => {
-    expect between(run_command("simulate --help").stdout, "--capacity N", "\n").contains("room for")
+    for command in ["simulate", "plan"] {
+      help = run_command("{command} --help").stdout
+      expect between(help, "--capacity N", "\n").contains("room for")
+    }
+  })
+}
+
+test "a plan can be sized by capacity" with scenarios {
+  arguments = "plan 10 4 --capacity 1008 --pause 1s --block-time 1s --batches 8,32 --rates 200 "
+    + "--trials 10"
+  stdout = """
+    Design for 10 disks and width 4: an orbit on a projective line.
+    It has 30 blocks. Each disk is in 12, and each pair of disks in 4.
+    Capacity is 1,008. The fullest disk holds 1,008 declustered, and 1,260 conventional.
+    Each setting meets 10 trials, failing 10 of the 10 disks.
+
+                 declustered                   conventional
+    Batch  Rate      rebuild  late      slack       rebuild  late      slack
+        8   200      24.837s     0  175.966ms       29.514s     0  133.142ms
+       32   200      19.927s     0   78.392ms       25.699s    14  -10.459ms
+
+    Declustered: use --batch 32 --rate 200 --buffer 250ms.
+      The rebuild takes up to 19.927s. The least slack is 78.392ms, with --fail 6 --seed 7.
+
+    Conventional: use --batch 8 --rate 200 --buffer 250ms.
+      The rebuild takes up to 29.514s. The least slack is 133.142ms, with --fail 4 --seed 5.
+
+    """
+  with_tool(() => { expect run_command(arguments) == CommandResult { stdout } })
+}
+
+test "a plan's advice and its line on capacity are replayed by simulate" with scenarios {
+  // Neither is a whole number of repeats, and both leave disks idle, which some trials fail.
+  with_tool(() => {
+    for (size, disks) in [("7 3 --capacity 32", 7), ("10 4 --capacity 59", 10)] {
+      shared = "{size} --pause 1s --block-time 500ms"
+      report = run_command("plan {shared} --batches 2,8 --rates 1000").stdout
+      for column, layout in ["Declustered", "Conventional"] {
+        advised = between(report, "{layout}: use ", ".\n")
+        var rebuilds = List<Text>()
+        for number in 0..disks {
+          replay =
+            run_command("simulate {shared} {advised} --fail {number} --seed {1 + number}").stdout
+          expect replay.contains("{layout}: the music keeps playing.")
+          expect between(replay, "Capacity", "\n") == between(report, "Capacity", "\n")
+          row = between(replay, "Time to rebuild disk {number}", "\n")
+          rebuilds.push(row.words().list()[column])
+        }
+
+        expect rebuilds.has(
+          between(report, "{layout}: use {advised}.\n  The rebuild takes up to ", ". ")
+        )
+      }
+    }
   })
 }

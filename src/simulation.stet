@@ -100,6 +100,14 @@ pub spec fn meets_each_failure(repairs: [Repair], scenario: Scenario) -> Bool {
     }
 }
 
+// Returns the declustered layout, and the conventional one that holds its stripes.
+pub fn layouts(design: Design, scenario: Scenario) -> (Layout, Layout) {
+  declustered = Layout.declustered(design, scenario.stripes)
+  conventional =
+    Layout.conventional(design.disks, design.width, declustered.stripes(), scenario.failed_disk)
+  (declustered, conventional)
+}
+
 pub fn compare(design: Design, scenario: Scenario) -> Comparison {
   // Every pair of disks shares equally many stripes.
   spec repeats = scenario.stripes.ceil_div(design.blocks.size)
@@ -136,9 +144,7 @@ pub fn compare(design: Design, scenario: Scenario) -> Comparison {
   claim meets_each_failure(result.declustered.repairs, scenario)
   claim meets_each_failure(result.conventional.repairs, scenario)
 
-  declustered = Layout.declustered(design, scenario.stripes)
-  conventional =
-    Layout.conventional(design.disks, design.width, declustered.stripes(), scenario.failed_disk)
+  (declustered, conventional) = layouts(design, scenario)
 
   // The groups may round up to a few more stripes. Those aren't played, so the streams are the
   // same.
@@ -290,10 +296,7 @@ pub fn rehearse(design: Design, scenario: Scenario, policies: [Policy]) -> Rehea
     }
   }
 
-  declustered = Layout.declustered(design, scenario.stripes)
-  conventional =
-    Layout.conventional(design.disks, design.width, declustered.stripes(), scenario.failed_disk)
-
+  (declustered, conventional) = layouts(design, scenario)
   library_blocks = declustered.audio_blocks()
 
   // Two arrays at once take the memory that `compare` does. More threads would take more.
