@@ -1,5 +1,6 @@
 // Balanced incomplete block designs. A design's points are disks, and each of its blocks is a set
 // of disks that one stripe can use.
+part proofs/design
 
 pub const max_disks = 256  // A disk's number is one byte.
 
@@ -57,7 +58,13 @@ pub fn Design.checked(disks: DiskCount, width: Width, take blocks: List<Block>) 
   Design { disks, width, blocks, blocks_per_pair }
 }
 
-pub fn Design.blocks_per_disk(self) -> Int { @blocks.size * @width / @disks }
+pub fn Design.blocks_per_disk(self) -> Int {
+  claim every disk in 0..@disks { result == blocks_with(@blocks, u8(disk), u8(disk)) } by {
+    each_disk_has_its_share(self, u8(disk))
+  }
+
+  @blocks.size * @width / @disks
+}
 
 fn is_valid_block(block: [u8], disks: DiskCount, width: Width) -> Bool {
   claim result == is_disk_set(block, disks, width)

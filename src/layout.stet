@@ -5,7 +5,9 @@
 part proofs/layout
 
 import random
-import ./design { Block, Design, DiskCount, Width, blocks_with, is_disk_set }
+import ./design {
+  Block, Design, DiskCount, Width, blocks_with, each_disk_has_its_share, is_disk_set,
+}
 
 pub type StripeCount = Int where 1 <= it <= 1 << 48
 pub type Capacity = Int where 1 <= it <= 1 << 40  // of one disk, in pieces
@@ -29,6 +31,7 @@ pub type Layout {
   // Each table undoes the other.
   claim places_are_listed(@places, @pieces)
   claim pieces_are_placed(@places, @pieces)
+  claim lists_each_row_once(@places, @pieces)
 
   // A row's disks are in rising order, so they're all different.
   claim every row in @places {
@@ -65,6 +68,11 @@ spec fn is_placed(places: [List<Place>], piece: Piece, disk: Int, slot: Int) -> 
     and places[piece.stripe][piece.position].slot == slot
 }
 
+spec fn lists_each_row_once(places: [List<Place>], pieces: [List<Piece>]) -> Bool {
+  opaque
+  every disk in 0..pieces.size { pieces[disk].size == rows_with(places, disk, disk) }
+}
+
 pub fn Layout.has_piece(self, piece: Piece) -> Bool {
   0 <= piece.stripe < @stripes() and 0 <= piece.position < @width
 }
@@ -90,6 +98,15 @@ pub spec fn Layout.stripes_with(self, a: Int, b: Int) -> Int {
   range_list(0, @stripes()).count(stripe => @spans(stripe, a) and @spans(stripe, b))
 }
 
+// A stripe has at most one piece on a disk, so this counts the stripes that reach it.
+pub spec fn Layout.pieces_on(self, disk: Int) -> Int { @stripes_with(disk, disk) }
+
+pub spec fn Layout.fullest_holds(self, pieces: Int) -> Bool {
+  opaque
+  (every disk in 0..@disks { @pieces_on(disk) <= pieces })
+    and any disk in 0..@disks { @pieces_on(disk) == pieces }
+}
+
 pub spec fn Layout.each_pair_shares(self, stripes: Int) -> Bool {
   every a in 0..@disks {
     every b in 0..@disks { a == b or @stripes_with(a, b) == stripes }
@@ -99,6 +116,26 @@ pub spec fn Layout.each_pair_shares(self, stripes: Int) -> Bool {
 // Returns the most stripes that fit on disks with room for `capacity` pieces each, or none if no
 // repeat of the design does. Part of a repeat would leave some pairs sharing more than others.
 pub fn stripes_that_fit(design: Design, capacity: Capacity) -> StripeCount? {
+  // It takes every whole repeat that fits, and no more.
+  spec repeats_with_room = capacity / design.blocks_per_disk()
+  claim (result is none) == (repeats_with_room == 0)
+  claim if result is some(count) {
+    count == repeats_with_room * design.blocks.size
+      and count * design.width <= design.disks * capacity
+  }
+
+  // If the disks can be filled evenly, they are.
+  spec full = design.disks * capacity / design.width
+  claim if full > 0 and full % design.blocks.size == 0 { result == full }
+
+  proof each_disk_has_its_share(design, 0)
+  proof repeats_fit_alike(
+    design.disks,
+    design.width,
+    design.blocks.size,
+    design.blocks_per_disk(),
+    capacity,
+  )
   stripes = design.disks * capacity / design.width
   repeats = stripes / design.blocks.size
   if repeats == 0 { return none }
@@ -111,6 +148,7 @@ pub fn Layout.declustered(design: Design, stripes: StripeCount) -> Layout {
   claim result.disks == design.disks and result.width == design.width
   claim result.stripes() == repeats * design.blocks.size
   claim result.each_pair_shares(repeats * design.blocks_per_pair)
+  claim result.fullest_holds(repeats * design.blocks_per_disk())
 
   // A design lists similar blocks together. Shuffled, a short stretch of work reaches many disks.
   var rows = copy design.blocks, rng = random.new(0)
@@ -139,11 +177,23 @@ pub fn Layout.conventional(
   used_disk: Int,
 ) -> Layout {
   require width <= disks, 0 <= used_disk < disks
+  claim result.fullest_holds(stripes.ceil_div(disks / width))
 
   groups = disks / width
   var rows = List.filled_by(groups, group => List.filled_by(width, i => u8(group * width + i)))
   if used_disk >= groups * width { rows[groups - 1][width - 1] = u8(used_disk) }
-  Layout.repeating(rows, disks, width, stripes)
+  layout = Layout.repeating(rows, disks, width, stripes)
+  prove every disk in 0..disks { layout.pieces_on(disk) <= layout.repeats } by {
+    repeats_share_alike(layout, disk, disk, layout.repeats)
+    separate_rows_share_no_disk(layout.places, disk)
+  }
+
+  prove layout.pieces_on(0) == layout.repeats by {
+    repeats_share_alike(layout, 0, 0, layout.repeats)
+    prove has_disk(layout.places[0], 0)
+  }
+
+  layout
 }
 
 fn Layout.repeating(rows: [Block], disks: DiskCount, width: Width, stripes: StripeCount) -> Layout {
@@ -157,6 +207,8 @@ fn Layout.repeating(rows: [Block], disks: DiskCount, width: Width, stripes: Stri
 
   var places = List<List<Place>>(), pieces = List.filled(disks, List<Piece>())
   for stripe, row in rows {
+    invariant every d in 0..disks { pieces[d].size == blocks_with(rows[..stripe], u8(d), u8(d)) }
+
     places.push([])
     for position, disk in row {
       invariant places[stripe].size == position and every k in 0..stripe { places[k].size == width }
@@ -166,10 +218,18 @@ fn Layout.repeating(rows: [Block], disks: DiskCount, width: Width, stripes: Stri
       }
 
       invariant every k in 0..position { places[stripe][k].disk == row[k] }
+      invariant every d in 0..disks {
+        pieces[d].size
+          == blocks_with(rows[..stripe], u8(d), u8(d)) + Int(row[..position].has(u8(d)))
+      }
 
       places[stripe].push(Place { disk, slot: pieces[disk].size })
       pieces[disk].push(Piece { stripe, position })
     }
+  }
+
+  prove every d in 0..disks { pieces[d].size == rows_with(places, d, d) } by {
+    rows_share_as_blocks_do(places, rows, u8(d), u8(d))
   }
 
   Layout { disks, width, repeats: stripes.ceil_div(rows.size), places, pieces }
@@ -182,6 +242,12 @@ pub fn Layout.slots(self, disk: Int) -> Int { @repeats * @pieces[disk].size }
 
 // Returns how many pieces the fullest disk holds.
 pub fn Layout.most_slots(self) -> Int {
+  claim @fullest_holds(result)
+
+  prove every disk in 0..@disks { @slots(disk) == @pieces_on(disk) } by {
+    repeats_share_alike(self, disk, disk, @repeats)
+  }
+
   List.filled_by(@disks, disk => @slots(disk)).max() else panic("a layout has disks")
 }
 

@@ -25,6 +25,11 @@ const max_pieces = 500_000_000
 claim before simulation.compare(design, scenario) { scenario.stripes * design.width <= 500_000_000 }
 claim before plan.make(design, trials, _, _) { trials.base.stripes * design.width <= 500_000_000 }
 
+// No disk in the declustered layout holds more pieces than the capacity.
+claim before report.capacity_line(capacity, declustered, _) {
+  every disk in 0..declustered.disks { declustered.pieces_on(disk) <= capacity }
+}
+
 // Spreads parity stripes over disks using block designs, and shows what a rebuild does to playout.
 type Command =
   | design(disks: DiskCount, width: Width, DesignOptions)      // construct a block design
@@ -139,6 +144,14 @@ fn capacity_for(option: Text?, disks: DiskCount) -> Capacity? {
 
 // If there's a capacity, replaces the scenario's stripes with as many as fit.
 fn fit(scenario: Scenario, design: Design, capacity: Capacity?) -> Scenario {
+  claim if succeeds and capacity is some(room) {
+    result.stripes.ceil_div(design.blocks.size) * design.blocks_per_disk() <= room
+      and result.stripes * design.width <= design.disks * room
+  }
+
+  claim if succeeds { result == Scenario { ..scenario, stripes: result.stripes } }
+  claim if capacity is none { succeeds and result == scenario }
+
   room = capacity else return scenario
   stripes = layout.stripes_that_fit(design, room) else {
     least = design.blocks_per_disk()

@@ -100,8 +100,31 @@ pub spec fn meets_each_failure(repairs: [Repair], scenario: Scenario) -> Bool {
     }
 }
 
+// How full the disks are doesn't depend on which one fails, so it's the same in a plan's every
+// trial.
+pub spec fn are_filled_by(
+  declustered: Layout,
+  conventional: Layout,
+  design: Design,
+  repeats: Int,
+) -> Bool {
+  groups = design.disks / design.width
+  declustered.fullest_holds(repeats * design.blocks_per_disk())
+    and conventional.fullest_holds((repeats * design.blocks.size).ceil_div(groups))
+}
+
 // Returns the declustered layout, and the conventional one that holds its stripes.
 pub fn layouts(design: Design, scenario: Scenario) -> (Layout, Layout) {
+  spec repeats = scenario.stripes.ceil_div(design.blocks.size)
+  claim are_filled_by(result.0, result.1, design, repeats)
+  claim result.0.each_pair_shares(repeats * design.blocks_per_pair)
+  claim result.0.stripes() == repeats * design.blocks.size
+  claim every layout in [result.0, result.1] {
+    layout.disks == design.disks
+      and layout.width == design.width
+      and layout.stripes() >= scenario.stripes
+  }
+
   declustered = Layout.declustered(design, scenario.stripes)
   conventional =
     Layout.conventional(design.disks, design.width, declustered.stripes(), scenario.failed_disk)
@@ -117,6 +140,8 @@ pub fn compare(design: Design, scenario: Scenario) -> Comparison {
       and outcome.layout.width == design.width
       and outcome.layout.stripes() >= scenario.stripes
   }
+
+  claim are_filled_by(result.declustered.layout, result.conventional.layout, design, repeats)
 
   claim if scenario.second_failure is none {
     loses_nothing(result.declustered) and loses_nothing(result.conventional)

@@ -59,3 +59,29 @@ proof fn stripe_spans_its_row(layout: Layout, repeat: Int, row: Int, disk: Int) 
   spec stripe = repeat * layout.places.size + row
   claim layout.spans(stripe, disk) == has_disk(layout.places[row], disk)
 }
+
+proof fn separate_rows_share_no_disk(places: [List<Place>], disk: Int) {
+  require every i in 0..places.size {
+    every j in 0..i {
+      not (has_disk(places[i], disk) and has_disk(places[j], disk))
+    }
+  }
+
+  claim rows_with(places, disk, disk) <= 1
+
+  if places.size > 0 { separate_rows_share_no_disk(places[..places.size - 1], disk) }
+}
+
+// As many repeats fit in the whole array's room as fit in one disk's.
+proof fn repeats_fit_alike(disks: Int, width: Int, blocks: Int, per_disk: Int, capacity: Int) {
+  require disks > 0, width > 0, blocks > 0, capacity >= 0, per_disk * disks == blocks * width
+  claim per_disk > 0 and disks * capacity / width / blocks == capacity / per_disk
+
+  prove per_disk > 0
+
+  spec repeats = capacity / per_disk
+  prove repeats * per_disk <= capacity < (repeats + 1) * per_disk
+  prove repeats * per_disk * disks <= disks * capacity < (repeats + 1) * per_disk * disks
+  prove repeats * blocks * width <= disks * capacity < (repeats + 1) * blocks * width
+  prove repeats * blocks <= disks * capacity / width < (repeats + 1) * blocks
+}
