@@ -25,18 +25,10 @@ proof fn members_fill_the_block(block: [u8], end: Int) {
   if end > 0 {
     if block.last() == u8(end - 1) {
       members_fill_the_block(block[..block.size - 1], end - 1)
-      last_member_is_not_below(block, end - 1)
     } else {
       members_fill_the_block(block, end - 1)
     }
   }
-}
-
-proof fn last_member_is_not_below(block: [u8], end: Int) {
-  require block.size > 0, 0 <= end <= block[block.size - 1]
-  claim members_below(block, end) == members_below(block[..block.size - 1], end)
-
-  if end > 0 { last_member_is_not_below(block, end - 1) }
 }
 
 proof fn last_block_adds_its_members(blocks: [Block], disk: u8, end: Int) {
@@ -51,21 +43,12 @@ proof fn last_block_adds_its_members(blocks: [Block], disk: u8, end: Int) {
   if end > 0 { last_block_adds_its_members(blocks, disk, end - 1) }
 }
 
-proof fn no_blocks_have_no_members(blocks: [Block], disk: u8, end: Int) {
-  require blocks.size == 0, 0 <= end <= max_disks
-  claim memberships(blocks, end) == 0 and meetings(blocks, disk, end) == 0
-
-  if end > 0 { no_blocks_have_no_members(blocks, disk, end - 1) }
-}
-
 proof fn count_by_blocks(blocks: [Block], disk: u8, disks: DiskCount, width: Width) {
   require every block in blocks { is_disk_set(block, disks, width) }
   claim memberships(blocks, disks) == blocks.size * width
   claim meetings(blocks, disk, disks) == blocks_with(blocks, disk, disk) * width
 
-  if blocks.size == 0 {
-    no_blocks_have_no_members(blocks, disk, disks)
-  } else {
+  if blocks.size > 0 {
     count_by_blocks(blocks[..blocks.size - 1], disk, disks, width)
     last_block_adds_its_members(blocks, disk, disks)
     members_fill_the_block(blocks[blocks.size - 1], disks)
@@ -99,6 +82,8 @@ proof fn count_by_disks(design: Design, disk: u8, end: Int) {
 
   if end > 0 {
     count_by_disks(design, disk, end - 1)
+
+    // The pairs fix the same load for both disks.
     pairs_fix_the_load(design, disk)
     pairs_fix_the_load(design, u8(end - 1))
   }

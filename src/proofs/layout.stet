@@ -77,11 +77,6 @@ proof fn repeats_fit_alike(disks: Int, width: Int, blocks: Int, per_disk: Int, c
   require disks > 0, width > 0, blocks > 0, capacity >= 0, per_disk * disks == blocks * width
   claim per_disk > 0 and disks * capacity / width / blocks == capacity / per_disk
 
-  prove per_disk > 0
-
   spec repeats = capacity / per_disk
-  prove repeats * per_disk <= capacity < (repeats + 1) * per_disk
-  prove repeats * per_disk * disks <= disks * capacity < (repeats + 1) * per_disk * disks
   prove repeats * blocks * width <= disks * capacity < (repeats + 1) * blocks * width
-  prove repeats * blocks <= disks * capacity / width < (repeats + 1) * blocks
 }
