@@ -21,3 +21,13 @@ expect_line 'Conventional: use --batch 8 --rate 200 --buffer 250ms.'
 
 report=$(timeout 600 "$PROGRAM" plan 3 2 --stripes 3 --interruptions 0 --trials 1000000)
 expect_line 'Each setting meets 1,000,000 trials, failing 3 of the 3 disks.'
+
+# The largest capacity for 36 disks has room for 396,825 repeats, of 35 pieces on each disk.
+fullest='Capacity is 13888888. The fullest disk holds 13888875 declustered and 13888875 conventional.'
+simulate 36 6 --capacity 13888888
+expect_line "$fullest"
+expect_line 'Blocks read back as written 416666250 416666250'
+
+report=$(timeout 600 "$PROGRAM" plan 36 6 --capacity 13888888 --batches 8 --rates 200 --trials 2)
+report=$(echo "$report" | tr -d ,)
+expect_line "$fullest"

@@ -18,3 +18,8 @@ expect_line 'Stripes lost 23810 166670'
 
 simulate 60 12 --fail 59
 expect_line 'Blocks lost 0 0'
+
+# A repeat puts 35 pieces on each disk, so 166,700 has room for 4,762 repeats and a few to spare.
+timeout 60 "$PROGRAM" simulate 36 6 --capacity 166700 | tr -d , | tr -s ' ' > out
+expect_line 'Capacity is 166700. The fullest disk holds 166670 declustered and 166670 conventional.'
+expect_line 'Stripes 1000020 1000020'
