@@ -12,6 +12,7 @@ each survivor's extra load and any late audio reads, beside those of conventiona
     tmp/decluster simulate 36 6            # a million stripes, in about a second
     tmp/decluster simulate 36 6 --batch 16 --rate 50 --interruptions 20
     tmp/decluster simulate 13 4 --stripes 1000 --second 2 --after 1s --all
+    tmp/decluster simulate 13 4 --capacity 400   # as many stripes as fit, at 400 pieces to a disk
     tmp/decluster simulate --help
     tmp/decluster plan 36 6                # find a throttle that's safe, in about 40 seconds
 
@@ -29,6 +30,19 @@ Part of the report of `simulate 36 6`:
 It exits with 0 after any report, 1 if it has no design for the size, 2 for a bad command line or
 a run that's too large or would last over 36,000 simulated years, counting any that are skipped, and
 3 if the report couldn't be written.
+
+## Sizing a run by its disks
+`simulate` and `plan` take `--capacity N` in place of `--stripes`, where N is how many pieces one
+disk has room for, parity included. The declustered layout then has DISKS times N divided by WIDTH
+stripes, rounded down to whole repeats of the design, so that every pair of disks still shares
+equally many. The conventional groups hold the same stripes, so they may need more than N pieces on
+a disk if some disks are idle. The run goes ahead, and the report's third line shows it:
+
+    Capacity is 400. The fullest disk holds 400 declustered, and 434 conventional.
+
+That's for 13 disks and width 4, where each disk is in 4 blocks. So capacities of 400 to 403 all
+give 1,300 stripes, and one below 4 is refused with exit 2, since no repeat fits. So is a capacity
+for which DISKS times N is over 500,000,000, or one that's given with `--stripes`.
 
 ## Planning a rebuild
 One run can be lucky. `plan` tries each of `--batches` with each of `--rates`, and puts every such
@@ -57,7 +71,7 @@ Part of the report of `plan 36 6`, which took 40 seconds on two cores, and a min
 A setting is *safe* if its least slack is at least `--margin`, and the advice is the safe one whose
 longest rebuild is shortest. If there's none, it tries again with the buffer doubled, up to four
 times. To replay the tightest trial, paste the advice's options into `simulate`, with any others
-that it shares with the plan.
+that it shares with the plan, such as `--capacity`.
 
 **Safe means safe in these trials.** Another seed, a second failure or a real disk may do worse.
 With `36 6 --batch 36 --rate 160`, the groups play on through the first 13 trials, and stop three
@@ -136,8 +150,15 @@ only tested. So is the absence of panics.
   that none is safe, or that all are unread, only if that's so at the last buffer that it tried.
 - The table is for the buffer as given, and the advice for that buffer doubled at most four times.
   That it's doubled just as far as is needed and allowed is only tested.
-- No simulation or plan is started with `--stripes` times the width over 500,000,000. That those up
-  to the limit are allowed is only tested, and slow/largest.sh runs three of the largest.
+- With `--capacity`, no disk in the declustered layout that's reported holds more pieces than that.
+  The number of stripes that's worked out for a capacity is exactly that of the whole repeats that
+  fit. That the run then uses all of them, and when a capacity is refused, is only tested.
+- The count for a layout's fullest disk is exact, and is the same whichever disk fails. That the
+  line on capacity shows each count in its place, and that a plan's trials are sized as that line
+  says, is only tested.
+- No simulation or plan is started with `--stripes` times the width over 500,000,000, or with more
+  pieces than that from `--capacity`. That those up to the limit are allowed is only tested, and
+  slow/largest.sh runs five of the largest.
 - Asking for a suggested size gives the suggested design, and it differs in only the disks or only
   the width. That there are suggestions, and that they're the nearest, is only tested.
 
@@ -152,6 +173,7 @@ only tested. So is the absence of panics.
   src/plain.tests. The timing model hasn't been compared with real disks.
 - Which disks form the conventional groups, and how parity rotates.
 - Which sizes have a design, and that it's the smallest that the families give.
-- That the advice can be pasted into `simulate`, and when a plan is refused, as it is if any trial
-  passes 36,000 years. slow/plan.sh holds `plan 36 6` to two minutes. Memory is measured by hand.
+- That the advice can be pasted into `simulate`, with `--capacity` or without, and when a plan is
+  refused, as it is if any trial passes 36,000 years. slow/plan.sh holds `plan 36 6` to two minutes.
+  Memory is measured by hand.
 - The command line, the exit codes and the rest of the report's wording.
