@@ -110,57 +110,66 @@ with `--all`. Nothing checks that the machine has that much, so a smaller one ma
 run also takes time for each audio read, so a huge number of streams or pauses is slow.
 
 ## What's proved
-Most of these are claims on `compare`, in src/simulation.stet, or on `make`, in src/plan.stet.
-They're about the figures that those return, so reading the options and printing those figures are
-only tested. So is the absence of panics.
+The proofs are about the figures that a simulation or a plan works out. Most are claims on
+`compare`, in src/simulation.stet, or on `make`, in src/plan.stet. These gaps apply to all of them,
+and are only tested:
+- Reading the options, printing the figures, and that the program never panics.
+- That the first disk is really wiped when a run starts. The proofs would also pass a run in which
+  it never failed, and so had nothing to rebuild.
+- Timing: when a read is due, when it arrives, and how far a rebuild has got by a given time.
+
+### Layouts and sizes
 - No stripe puts two of its pieces on one disk, in either layout.
-- In the declustered layout that's simulated, every pair of disks shares equally many stripes. The
-  function that gives the report that figure counts them exactly.
+- In the declustered layout, every pair of disks shares equally many stripes, and the count of them
+  is exact.
+- In `simulate`, no declustered disk holds more pieces than `--capacity`. In `plan`, that's proved
+  of the layout in the line on capacity. That its trials are the same size is only tested.
+- The number of stripes that's worked out for a capacity is exactly that of the whole repeats that
+  fit. That the run uses all of them, and when a capacity is refused, is only tested.
+- The count for a layout's fullest disk is exact, and is the same whichever disk fails.
+- No run starts if its stripes times the width are over 500,000,000, counting them before they're
+  rounded up. That runs up to the limit are allowed is only tested.
+- A suggested size can be built, gives the suggested design, and differs in only the disks or only
+  the width. That there are suggestions, and that they're the nearest, is only tested.
+
+### Failures and rebuilds
 - A read gives what was written or nothing, after any failures, rebuilding and interruptions. It
   gives nothing only if that piece and another of its stripe have really been wiped.
 - A failure wipes just its own disk's pieces. Rebuilding, checkpoints and interruptions never change
   what can be read.
-- The rebuilds end, however often they're interrupted. That they meet every interruption that was
-  asked for is only tested. So is that the work around them ends, such as finding a design.
+- The rebuilds end, however often they're interrupted. It's only tested that they meet every
+  interruption that was asked for, and that other work ends, such as finding a design.
 - If only one disk fails, no stripe is lost and no read finds its audio missing. At the end, every
   piece is on its own disk as it was written, and is checkpointed.
 - If a second disk fails, the lost stripes are exactly those with one piece on it, and another on
   the part of the first disk that wasn't rebuilt yet. Those pieces end up wiped, every other is on
-  its disk as it was written, and the count of blocks that read back is exact. How far the rebuild
-  has got by a given time is only tested.
+  its disk as it was written, and the count of blocks that read back is exact.
 - A second failure after the first rebuild has ended loses no stripe.
-- Both layouts get the same station, seed, audio library, disk timing and rebuild options. The same
-  disks fail, and the second is recorded as failing when it's due. The second may be a disk that the
+- Both layouts get the same station, seed, audio library, disk timing and rebuild options. Both
+  record the disks and times of failure that were asked for. The second disk may be one that the
   conventional groups leave idle.
-- Of the audio reads that playout makes, it counts as late exactly those that arrive after they're
-  needed. That it plays for the whole of each rebuild and for up to an hour between them, and that
-  its counts are the ones in the report, is only tested. So are when a read is due, when it arrives
-  and how long the gap lasts.
+
+### Playout
+- Of the reads that playout makes, it counts as late exactly those that arrive after they're needed.
+  The least slack is that of one of those reads, and none has less. It's only tested that playout
+  runs through each rebuild and for up to an hour between them, and that its counts are the ones in
+  the report.
 - The verdict is "the music keeps playing" exactly when some audio was read, none was late and no
   stripe was lost. After any late read, it says that the music stops.
-- Playout's least slack is that of a read that it made, and no read has less.
-- A plan takes a shortcut, but each trial gives it the rebuild time, late reads and least slack that
-  `simulate` would find.
+
+### Plans
+- Each trial has the rebuild time, late reads and least slack that `simulate` would find.
 - Every setting and both layouts face the same trials, and all of them. The longest rebuild, the
-  total of late reads, the least slack and the earliest trial with that slack are exact. That each
-  batch is paired with each rate, and that a trial gets the right disk, seed, batch, rate and
-  buffer, is only tested.
-- The advised setting is safe at the advised buffer, and in every trial there it read some audio and
-  none was late. No safe setting has a shorter longest rebuild, or wins a tie with it. A plan says
-  that none is safe, or that all are unread, only if that's so at the last buffer that it tried.
+  total of late reads, the least slack and the earliest trial with that slack are exact. It's only
+  tested that each batch is paired with each rate, and that a trial gets the right disk, seed and
+  options.
+- The advised setting is safe at the advised buffer: every trial there read some audio, and none of
+  it was late. No safe setting has a shorter longest rebuild, or wins a tie with it.
+- A plan says that no setting is safe only if that's so at the buffer that it names. It says that
+  "the rebuild ends before any audio is read" only if every setting has a trial that read none.
+  Other trials may still have late reads, which the table shows.
 - The table is for the buffer as given, and the advice for that buffer doubled at most four times.
   That it's doubled just as far as is needed and allowed is only tested.
-- With `--capacity`, no disk in the declustered layout that's reported holds more pieces than that.
-  The number of stripes that's worked out for a capacity is exactly that of the whole repeats that
-  fit. That the run then uses all of them, and when a capacity is refused, is only tested.
-- The count for a layout's fullest disk is exact, and is the same whichever disk fails. That the
-  line on capacity shows each count in its place, and that a plan's trials are sized as that line
-  says, is only tested.
-- No simulation or plan is started with `--stripes` times the width over 500,000,000, or with more
-  pieces than that from `--capacity`. That those up to the limit are allowed is only tested, and
-  slow/largest.sh runs five of the largest.
-- Asking for a suggested size gives the suggested design, and it differs in only the disks or only
-  the width. That there are suggestions, and that they're the nearest, is only tested.
 
 ## What's checked as it runs
 - Every design is checked before it's used, and that check is proved to pass only those in which
@@ -168,9 +177,10 @@ only tested. So is the absence of panics.
 - Every audio read is compared with what was written. So is every block at the end of `simulate`.
 
 ## What's only tested
-- Timing, throttling, the spacing of interruptions, extra load and "Late with no failure". Besides
-  cases worked by hand, small simulations are compared figure by figure with a plain version, in
-  src/plain.tests. The timing model hasn't been compared with real disks.
+- Timing, throttling, the spacing of interruptions, how long the music stops for, extra load and
+  "Late with no failure". Besides cases worked by hand, small simulations are compared figure by
+  figure with a plain version, in src/plain.tests. The timing model hasn't been compared with real
+  disks.
 - Which disks form the conventional groups, and how parity rotates.
 - Which sizes have a design, and that it's the smallest that the families give.
 - That the advice can be pasted into `simulate`, with `--capacity` or without, and when a plan is
