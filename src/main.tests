@@ -216,6 +216,127 @@ test "a second failure in a rebuild's last instant comes during it" with scenari
   })
 }
 
+test "a second failure loses the stripes that a slow spare hasn't reached" with scenarios {
+  arguments = "simulate 13 4 --capacity 400 --batch 500 --checkpoint 1 --interruptions 0 "
+    + "--buffer 10s --second 1 --after 3s"
+  stdout = """
+    Design for 13 disks and width 4: a projective plane.
+    It has 13 blocks. Each disk is in 4, and each pair of disks in 1.
+    Capacity is 400. The fullest disk holds 400 declustered, and 434 conventional.
+    Declustered: each pair of disks shares 100 stripes.
+    Conventional: 3 groups of 4 disks, and 1 left idle.
+    Disk 0 fails, and disk 1 fails 3.000s later, with 32 streams playing. A rebuild meets 0 interruptions.
+
+                                 declustered  conventional
+    Stripes                            1,300         1,302
+    Time to rebuild disk 0            5.644s        4.776s
+    Disk 1 fails during that             yes           yes
+    Time to rebuild disk 1            8.266s        6.554s
+    Pieces rebuilt again                   0             0
+    Survivors with extra load       13 of 13       4 of 13
+    Busiest one's extra time           25.4%         41.2%
+    Audio reads                           58            51
+    Late audio reads                       0             0
+    Late with no failure                   0             0
+    Reads of lost audio                    0             1
+    Stripes lost                          46           220
+    Blocks lost                           68           330
+    Blocks read back as written        3,832         3,576
+
+              declustered              conventional
+    Survivor  extra reads  extra time   extra reads  extra time
+           0           54        6.7%           215       13.7%
+           1          100       12.4%           436       27.5%
+           2          201       25.0%           651       41.2%
+           3          154       19.1%           651       41.2%
+           4          202       25.1%             0        0.0%
+           5          202       25.1%             0        0.0%
+           6          200       24.8%             0        0.0%
+           7          204       25.4%             0        0.0%
+           8          201       25.0%             0        0.0%
+           9          154       19.1%             0        0.0%
+          10          200       24.8%             0        0.0%
+          11          202       25.0%             0        0.0%
+          12          203       25.2%          idle           -
+
+    Declustered: 46 stripes are lost.
+      Stripe 704 is lost.
+      Stripe 717 is lost.
+      Stripe 730 is lost.
+      Stripe 743 is lost.
+      Stripe 756 is lost.
+      --all lists 41 more.
+
+    Conventional: 220 stripes are lost.
+      Stripe 642 is lost.
+      Stripe 645 is lost.
+      Stripe 648 is lost.
+      Stripe 651 is lost.
+      Stripe 654 is lost.
+      --all lists 215 more.
+
+    """
+  with_tool(() => { expect run_command(arguments) == CommandResult { stdout } })
+}
+
+test "a second failure just as a write ends comes before the next piece" with scenarios {
+  arguments = "simulate 3 2 --capacity 10 --streams 1 --block-time 24h --interruptions 0 "
+    + "--batch 15 --checkpoint 1 --second 1 --after 34ms --all"
+  stdout = """
+    Design for 3 disks and width 2: every set of disks.
+    It has 3 blocks. Each disk is in 2, and each pair of disks in 1.
+    Capacity is 10. The fullest disk holds 10 declustered, and 15 conventional.
+    Declustered: each pair of disks shares 5 stripes.
+    Conventional: 1 group of 2 disks, and 1 left idle.
+    Disk 0 fails, and disk 1 fails 34ms later, with 1 stream playing. A rebuild meets 0 interruptions.
+
+                                 declustered  conventional
+    Stripes                               15            15
+    Time to rebuild disk 0             146ms         138ms
+    Disk 1 fails during that             yes           yes
+    Time to rebuild disk 1             274ms         258ms
+    Pieces rebuilt again                   0             0
+    Survivors with extra load         3 of 3        2 of 3
+    Busiest one's extra time           37.7%         30.8%
+    Audio reads                            0             0
+    Late audio reads                       0             0
+    Late with no failure                   0             0
+    Reads of lost audio                    0             0
+    Stripes lost                           4            13
+    Blocks lost                            4            13
+    Blocks read back as written           11             2
+
+              declustered              conventional
+    Survivor  extra reads  extra time   extra reads  extra time
+           0            1        4.5%             2        6.8%
+           1            5       17.5%            15       30.8%
+           2           10       37.7%          idle           -
+
+    Declustered: 4 stripes are lost.
+      Stripe 3 is lost.
+      Stripe 6 is lost.
+      Stripe 9 is lost.
+      Stripe 12 is lost.
+
+    Conventional: 13 stripes are lost.
+      Stripe 2 is lost.
+      Stripe 3 is lost.
+      Stripe 4 is lost.
+      Stripe 5 is lost.
+      Stripe 6 is lost.
+      Stripe 7 is lost.
+      Stripe 8 is lost.
+      Stripe 9 is lost.
+      Stripe 10 is lost.
+      Stripe 11 is lost.
+      Stripe 12 is lost.
+      Stripe 13 is lost.
+      Stripe 14 is lost.
+
+    """
+  with_tool(() => { expect run_command(arguments) == CommandResult { stdout } })
+}
+
 test "options that make no sense exit with 2, and say why" with scenarios {
   cases = [
     ("--fail 7", "--fail is past the last disk"),
