@@ -20,7 +20,21 @@ type Drive {
   extra: ExtraLoad = ExtraLoad {},
 }
 
-pub type Drives { timing: Timing, drives: List<Drive> }
+pub type Drives {
+  timing: Timing,
+  drives: List<Drive>,
+  // When the latest write to each place ends.
+  pub readonly written_at: ProofOnly<SpecMap<Place, Duration>> = proof_only(SpecMap()),
+}
+
+// Whether each of the disk's slots below `end` has been written by that time.
+pub spec fn Drives.has_written(self, disk: Int, end: Int, time: Duration) -> Bool {
+  every place: Place {
+    if place.disk == disk and 0 <= place.slot < end {
+      @written_at.get(place) is some(done_at) and done_at <= time
+    }
+  }
+}
 
 pub fn Drives.new(count: Size, timing: Timing) -> Drives {
   Drives { timing, drives: List.filled(count, Drive {}) }
@@ -32,6 +46,13 @@ pub fn Drives.access(edit self, place: Place, now: Duration) -> Duration {
   drive.free_at = max(drive.free_at, now) + @timing.service_time(drive.head, place.slot)
   drive.head = place.slot + 1
   drive.free_at
+}
+
+// Queues a write of one slot, and returns when it will be done.
+pub fn Drives.write(edit self, place: Place, now: Duration) -> Duration {
+  done_at = @access(place, now)
+  @written_at = proof_only(@written_at.with_entry(place, done_at))
+  done_at
 }
 
 // Queues reads of the other pieces of a stripe, and returns when the last will be done.

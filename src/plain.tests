@@ -195,25 +195,21 @@ fn Model.rebuild(edit self, disk: Int) {
       @wait_until(arrivals[i])
       if stops.first() == @done { break }
 
+      var written_at = @now
       if not @is_lost(stripe) {
         @disks[disk].gone.swap_remove(stripe)
-        throttled_until = max(throttled_until, @access(disk, stripe, is_extra: false))
+        written_at = @access(disk, stripe, is_extra: false)
       }
 
       @done += 1
-      if @done == stripes.size {
-        @unsaved.clear()
-        @wait_until(@work(disk, @scenario.timing.seek))
-        break
-      }
-
       @unsaved.push(stripe)
-      if @unsaved.size == policy.checkpoint_every {
+      if @done == stripes.size or @unsaved.size == policy.checkpoint_every {
         @unsaved.clear()
-        throttled_until = max(throttled_until, @work(disk, @scenario.timing.seek))
+        written_at = @work(disk, @scenario.timing.seek)
       }
 
-      if i == batch.size - 1 { @wait_until(throttled_until) }
+      @wait_until(written_at)
+      if i == batch.size - 1 and @done < stripes.size { @wait_until(throttled_until) }
     }
   }
 

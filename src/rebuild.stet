@@ -40,6 +40,13 @@ pub fn Rebuild.step(edit self, edit array: Array, edit drives: Drives) {
   claim @due >= old @due
   claim 0 <= @steps_left(array) < (old self).steps_left(old array)
 
+  // If the spare had kept up, it's now one piece behind at most, and catches up by the next step.
+  claim if (old array).is_whole_except(@disk)
+      and (old drives).has_written(@disk, (old array).filled(@disk), old @due) {
+    drives.has_written(@disk, array.filled(@disk) - 1, old @due)
+      and drives.has_written(@disk, array.filled(@disk), @due)
+  }
+
   if @is_interruption_due(array) {
     @interrupt(edit array)
   } else if @arrivals.pop_front() is not none {
@@ -99,7 +106,7 @@ fn Rebuild.write_piece(edit self, edit array: Array, edit drives: Drives) {
   now = @due
   place = Place { disk: @disk, slot: array.filled(@disk) }
   array.rebuild_slot(@disk)
-  var done_at = if array.holds(place) { drives.access(place, now) } else { now }
+  var done_at = if array.holds(place) { drives.write(place, now) } else { now }
 
   is_last = array.filled(@disk) == array.layout.slots(@disk)
   if is_last or array.slots_since_checkpoint(@disk) >= @policy.checkpoint_every {

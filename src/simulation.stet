@@ -453,6 +453,8 @@ fn World.run(edit self, scenario: Scenario) -> List<Repair> {
 }
 
 fn World.fail_second_disk(edit self, first: Int, second: Int) {
+  // At most one of the pieces that count as rebuilt is still to be written.
+  proved require @drives.has_written(first, @array.filled(first) - 1, @now)
   claim @array.layout == old @array.layout and @coming_failure is none
   claim if 0 <= first < @array.layout.disks and (old @array).is_whole_except(first) {
     @array.has_suffered(DoubleFailure { first, rebuilt: (old @array).filled(first), second })
@@ -465,6 +467,10 @@ fn World.fail_second_disk(edit self, first: Int, second: Int) {
 }
 
 fn World.repair(edit self, failure: Failure, policy: Policy) -> Repair {
+  proved require if @coming_failure is not none {
+    @array.is_whole_except(failure.disk) and @array.filled(failure.disk) == 0
+  }
+
   claim @array.layout == old @array.layout and @array.is_rebuilt(failure.disk)
   claim if old @coming_failure is none and (old @array).is_whole_except(failure.disk) {
     @coming_failure is none
@@ -476,6 +482,9 @@ fn World.repair(edit self, failure: Failure, policy: Policy) -> Repair {
   claim @playout.skipped == old @playout.skipped
   claim result.took == @now + @playout.skipped - failure.at
   claim if old @coming_failure is some(second) { (@coming_failure is none) == (second.at <= @now) }
+  claim if @coming_failure is not none {
+    @drives.has_written(failure.disk, @array.filled(failure.disk), @now)
+  }
 
   var rebuild = Rebuild(failure.disk, policy, @now)
   loop {
@@ -488,6 +497,14 @@ fn World.repair(edit self, failure: Failure, policy: Policy) -> Repair {
 
     invariant if old @coming_failure is none and (old @array).is_whole_except(failure.disk) {
       @playout.tally.missing == old @playout.tally.missing
+    }
+
+    invariant if @coming_failure is not none {
+      @drives.has_written(failure.disk, @array.filled(failure.disk), rebuild.due)
+    }
+
+    invariant if @coming_failure is some(second) {
+      @drives.has_written(failure.disk, @array.filled(failure.disk) - 1, second.at)
     }
 
     // A failure comes before whatever else happens at the same time.

@@ -84,6 +84,30 @@ test "a second failure loses the shared stripes that the rebuild hadn't reached"
   expect expected.size <= layout.audio_blocks() - outcome.intact_blocks <= 2 * expected.size
 }
 
+test "a second failure finds at most one piece more rebuilt than the spare had time to write" (
+  sample: Sample,
+  stripes: FewStripes,
+  timing: (Few, Few),
+  policy: (Few, Tiny, Tiny),
+  millis: u8,
+) {
+  (seek, transfer) = (timing.0 * 1ms, timing.1 * 1ms)
+  (batch, checkpoint_every, interruptions) = (policy.0 * 3, policy.1 + 1, policy.2)
+  at = Int(millis) * 1ms
+  both = compare(design_for(sample.disks, sample.width), Scenario {
+    ..base,
+    stripes,
+    timing: Timing { seek, transfer },
+    policy: Policy { batch, rate: 1_000, checkpoint_every, interruptions, pause: 1ms },
+    second_failure: Failure { disk: 1, at },
+  })
+
+  for outcome in [both.declustered, both.conventional] {
+    written = (outcome.rebuilt_in_time else outcome.layout.slots(0)) - 1
+    expect transfer * written + seek * (written / checkpoint_every) <= at
+  }
+}
+
 test "a second failure during a pause also loses what the interruption threw away" {
   // Ten pieces are rebuilt and the first eight are checkpointed, before an hour's pause.
   policy = Policy { ..base.policy, checkpoint_every: 4, interruptions: 1, pause: 1h }
