@@ -24,6 +24,7 @@
 11. No disk in the declustered layout holds more pieces than `--capacity`.
 12. The line on capacity gives the true counts for the layouts that were simulated.
 13. A plan's advice can be replayed in `simulate` with the same `--capacity`.
+14. When a second disk fails, at most one of the pieces that count as rebuilt is still to be written.
 
 ## Other rules
 - There are 3 to 256 disks, numbered from 0, since a disk's number is one byte. `simulate --help`
@@ -54,7 +55,8 @@
   survivors' load, and the spare sets the pace.
 - `--rate` only sets the wait between batches, and there's none after the last. So a batch that's
   larger than the rate outruns it.
-- Interruptions are spaced evenly by a rebuild's progress, and each rebuild meets all of them.
+- Interruptions are spaced evenly by a rebuild's progress, and each rebuild meets all of them. One
+  begins when the next piece or batch would have.
 - An interruption destroys what was written to the spare since the last checkpoint. Until one comes,
   those pieces count as rebuilt.
 - The second disk serves the reads that it was asked for before it failed, and its spare waits
@@ -71,7 +73,9 @@
   includes the skipped time only if the read was asked for after the skip.
 - "Late with no failure" plays for as long as that layout did, with the played wait and without the
   skipped time.
-- A piece counts as rebuilt once all of its reads have arrived and the pieces before it are written.
+- A piece counts as rebuilt, and its write is asked for, once all of its reads have arrived and the
+  piece before it is written, with any checkpoint that followed that one. Until then, playout reads
+  it from the rest of its stripe.
 - A lost stripe's blocks on surviving disks can still be played. Its others play as silence, and
   count as reads of lost audio and not as late ones.
 - A lost piece is never rebuilt, so it isn't among those that are rebuilt again. But it counts as

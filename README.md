@@ -57,13 +57,13 @@ Part of the report of `plan 36 6`, which took 40 seconds on two cores, and a min
 
                  declustered                   conventional
     Batch  Rate      rebuild  late      slack       rebuild   late       slack
-        8   200       24m31s     0  180.034ms        20m40s      0   160.561ms
-       16   200       21m24s     0  163.927ms        19m36s      0   114.743ms
-       32   200       19m51s     0   85.744ms        19m03s      0    15.106ms
-       64   200       19m04s   220  -56.077ms        18m46s  7,671  -171.237ms
+        8   200       24m31s     0  174.057ms        20m40s      0   160.561ms
+       16   200       21m25s     0  166.367ms        19m36s      0   114.743ms
+       32   200       19m52s     0  154.412ms        19m03s      0    15.106ms
+       64   200       19m05s     0       96ms        18m46s  7,674  -171.237ms
 
-    Declustered: use --batch 32 --rate 200 --buffer 250ms.
-      The rebuild takes up to 19m51s. The least slack is 85.744ms, with --fail 14 --seed 15.
+    Declustered: use --batch 64 --rate 200 --buffer 250ms.
+      The rebuild takes up to 19m05s. The least slack is 96ms, with --fail 8 --seed 9.
 
     Conventional: use --batch 16 --rate 200 --buffer 250ms.
       The rebuild takes up to 19m36s. The least slack is 114.743ms, with --fail 34 --seed 35.

@@ -64,10 +64,10 @@ test "a simulation is reported for both layouts" with scenarios {
 
                                  declustered  conventional
     Stripes                              700           700
-    Time to rebuild disk 3            4.480s        5.114s
+    Time to rebuild disk 3            4.496s        5.114s
     Pieces rebuilt again                  50            75
     Survivors with extra load         6 of 6        2 of 6
-    Busiest one's extra time           42.1%         54.3%
+    Busiest one's extra time           42.0%         54.3%
     Audio reads                           35            40
     Late audio reads                       0             0
     Late with no failure                   0             0
@@ -78,12 +78,12 @@ test "a simulation is reported for both layouts" with scenarios {
 
               declustered              conventional
     Survivor  extra reads  extra time   extra reads  extra time
-           0          131       40.8%             0        0.0%
-           1          131       40.9%             0        0.0%
-           2          135       42.0%             0        0.0%
-           4          130       40.4%           447       53.8%
-           5          135       42.1%           447       54.3%
-           6          130       40.6%          idle           -
+           0          131       40.6%             0        0.0%
+           1          131       40.8%             0        0.0%
+           2          135       41.9%             0        0.0%
+           4          130       40.3%           447       53.8%
+           5          135       42.0%           447       54.3%
+           6          130       40.4%          idle           -
 
     Declustered: the music keeps playing.
 
@@ -105,56 +105,56 @@ test "a report with late reads and lost stripes has each figure in its own row" 
 
                                  declustered  conventional
     Stripes                              300           300
-    Time to rebuild disk 0            2.530s        2.416s
+    Time to rebuild disk 0            2.556s        2.416s
     Disk 2 fails during that             yes           yes
-    Time to rebuild disk 2            3.972s        3.824s
-    Pieces rebuilt again                  27            15
+    Time to rebuild disk 2            3.992s        3.824s
+    Pieces rebuilt again                  26            13
     Survivors with extra load         6 of 6        3 of 6
-    Busiest one's extra time           44.9%         26.8%
+    Busiest one's extra time           44.8%         26.3%
     Audio reads                          195           190
-    Late audio reads                      58            16
+    Late audio reads                      65            17
     Late with no failure                   5             1
     Reads of lost audio                   14            33
-    Stripes lost                          42           105
-    Blocks lost                           56           140
-    Blocks read back as written          544           460
+    Stripes lost                          44           107
+    Blocks lost                           59           143
+    Blocks read back as written          541           457
 
               declustered              conventional
     Survivor  extra reads  extra time   extra reads  extra time
-           0           20        4.0%            51        6.8%
-           1          209       43.2%           201       26.8%
+           0           16        3.2%            47        6.3%
+           1          211       43.6%           197       26.3%
            2           57       11.5%           150       20.0%
-           3          145       38.0%             0        0.0%
-           4          146       38.2%             0        0.0%
-           5          215       44.9%             0        0.0%
+           3          145       38.1%             0        0.0%
+           4          144       37.8%             0        0.0%
+           5          215       44.8%             0        0.0%
 
-    Declustered: the music stops 58 times, for up to 232.014ms, and 42 stripes are lost.
+    Declustered: the music stops 65 times, for up to 232.014ms, and 44 stripes are lost.
       At 51.887ms, stream 9 waits 202.113ms.
       At 91.786ms, stream 2 waits 162.214ms.
       At 125.97ms, stream 12 waits 80.03ms.
       At 137.913ms, stream 17 waits 130.087ms.
       At 194.883ms, stream 11 waits 87.117ms.
-      --all lists 53 more.
+      --all lists 60 more.
+      Stripe 86 is lost.
+      Stripe 87 is lost.
       Stripe 96 is lost.
       Stripe 97 is lost.
       Stripe 106 is lost.
-      Stripe 107 is lost.
-      Stripe 116 is lost.
-      --all lists 37 more.
+      --all lists 39 more.
 
-    Conventional: the music stops 16 times, for up to 271.391ms, and 105 stripes are lost.
+    Conventional: the music stops 17 times, for up to 271.391ms, and 107 stripes are lost.
       At 137.913ms, stream 17 waits 164.087ms.
       At 215.664ms, stream 1 waits 100.336ms.
       At 217.467ms, stream 16 waits 112.533ms.
       At 265.679ms, stream 8 waits 64.321ms.
       At 268.236ms, stream 10 waits 75.764ms.
-      --all lists 11 more.
+      --all lists 12 more.
+      Stripe 86 is lost.
+      Stripe 88 is lost.
       Stripe 90 is lost.
       Stripe 92 is lost.
       Stripe 94 is lost.
-      Stripe 96 is lost.
-      Stripe 98 is lost.
-      --all lists 100 more.
+      --all lists 102 more.
 
     """
   with_tool(() => { expect run_command(arguments) == CommandResult { stdout } })
@@ -435,12 +435,12 @@ test "a short wait between failures is played, and its late reads are listed" wi
 
                                  declustered  conventional
     Stripes                               60            60
-    Time to rebuild disk 0             194ms         216ms
+    Time to rebuild disk 0             216ms         216ms
     Disk 2 fails during that              no            no
-    Time to rebuild disk 2             210ms         210ms
+    Time to rebuild disk 2             232ms         210ms
     Pieces rebuilt again                   0             0
     Survivors with extra load         4 of 4        2 of 4
-    Busiest one's extra time           66.5%         44.1%
+    Busiest one's extra time           62.1%         44.1%
     Audio reads                          362           362
     Late audio reads                       4             2
     Late with no failure                   1             0
@@ -451,16 +451,16 @@ test "a short wait between failures is played, and its late reads are listed" wi
 
               declustered              conventional
     Survivor  extra reads  extra time   extra reads  extra time
-           0           10       31.6%             0        0.0%
-           1           20       66.5%            30       42.3%
-           2           10       33.5%             0        0.0%
-           3           20       65.1%            30       44.1%
+           0           10       29.5%             0        0.0%
+           1           20       62.1%            30       42.3%
+           2           10       31.3%             0        0.0%
+           3           20       60.7%            30       44.1%
 
     Declustered: the music stops 4 times, for up to 75.226ms.
       At 78.774ms, stream 9 waits 75.226ms.
-      At 158.572ms, stream 2 waits 49.428ms.
+      At 1.158s, stream 2 waits 8.428ms.
       At 2.511s, stream 10 waits 7.886ms.
-      At 30.208s, stream 2 waits 16ms.
+      At 30.167s, stream 2 waits 1ms.
 
     Conventional: the music stops 2 times, for up to 43.428ms.
       At 78.774ms, stream 9 waits 1.226ms.
@@ -484,7 +484,7 @@ test "an hour of a long wait is played, and the times after it include the rest"
     Stripes                              600           600
     Time to rebuild disk 0            2.974s        2.966s
     Disk 2 fails during that              no            no
-    Time to rebuild disk 2            2.974s        2.982s
+    Time to rebuild disk 2            2.974s        2.974s
     Pieces rebuilt again                   0             0
     Survivors with extra load         4 of 4        2 of 4
     Busiest one's extra time           47.3%         31.8%
@@ -534,7 +534,7 @@ test "a second failure during the first rebuild has no wait before it" with scen
     Stripes                               70            70
     Time to rebuild disk 0             1m30s         1m30s
     Disk 1 fails during that             yes           yes
-    Time to rebuild disk 1             2m20s         2m20s
+    Time to rebuild disk 1             2m21s         2m20s
     Pieces rebuilt again                  66            25
     Survivors with extra load         6 of 6        2 of 6
     Busiest one's extra time            0.7%          0.3%
@@ -620,24 +620,24 @@ test "a plan has a row for each setting, and advice for each layout" with scenar
 
                  declustered                   conventional
     Batch  Rate      rebuild  late      slack       rebuild  late       slack
-        8    50      48.912s     0  191.594ms       52.922s     0   168.267ms
-        8   100      26.089s     0  189.887ms       28.098s     0   163.714ms
-        8   200      21.447s     0  190.724ms       22.830s     0   147.345ms
-       16    50      48.684s     0   163.35ms       52.616s     0   114.256ms
-       16   100      25.966s     0  166.283ms       27.977s     0   122.539ms
-       16   200      19.279s     0  139.356ms       21.359s     0   108.072ms
-       32    50      48.196s     0  109.094ms       52.159s     0     19.17ms
-       32   100      25.819s     0  111.116ms       27.833s     0    27.175ms
-       32   200      18.150s     0  111.116ms       20.406s     0     0.801ms
-       64    50      47.582s     1   -6.539ms       50.380s   542      -170ms
-       64   100      25.382s     0    2.428ms       27.324s   534  -160.151ms
-       64   200      17.452s     0     8.06ms       19.738s   894  -203.693ms
+        8    50      49.019s     0  185.104ms       52.933s     0    163.17ms
+        8   100      26.244s     0  196.222ms       28.141s     0   163.714ms
+        8   200      21.735s     0  195.775ms       22.874s     0   147.345ms
+       16    50      48.810s     0  168.546ms       52.650s     0   114.256ms
+       16   100      26.060s     0  168.222ms       27.978s     0   122.539ms
+       16   200      19.521s     0  165.094ms       21.426s     0   108.072ms
+       32    50      48.410s     0  112.546ms       52.181s     0    24.222ms
+       32   100      25.950s     0  112.253ms       27.855s     0     28.42ms
+       32   200      18.386s     0  111.261ms       20.421s     1    -1.882ms
+       64    50      47.684s     0    0.018ms       50.520s   537      -176ms
+       64   100      25.718s     0    6.504ms       27.384s   624  -161.564ms
+       64   200      17.871s     1   -1.021ms       19.776s   883  -203.693ms
 
     Declustered: use --batch 32 --rate 200 --buffer 250ms.
-      The rebuild takes up to 18.150s. The least slack is 111.116ms, with --fail 6 --seed 7.
+      The rebuild takes up to 18.386s. The least slack is 111.261ms, with --fail 1 --seed 2.
 
     Conventional: use --batch 16 --rate 200 --buffer 250ms.
-      The rebuild takes up to 21.359s. The least slack is 108.072ms, with --fail 4 --seed 5.
+      The rebuild takes up to 21.426s. The least slack is 108.072ms, with --fail 4 --seed 5.
 
     """
   with_tool(() => { expect run_command(arguments) == CommandResult { stdout } })
@@ -653,18 +653,18 @@ test "a plan sorts its lists, and breaks a tie by the lower rate" with scenarios
 
                   declustered                   conventional
     Batch   Rate      rebuild  late      slack       rebuild  late      slack
-        4    100      26.868s     0  200.666ms       29.284s     0  187.714ms
-        4  1,000      25.870s     0  204.407ms       25.376s     0  184.124ms
-        4  2,000      25.870s     0  204.407ms       25.376s     0  184.124ms
-       16    100      25.975s     0  169.088ms       27.949s     0  121.618ms
-       16  1,000      19.355s     0  160.234ms       21.269s     0  112.002ms
-       16  2,000      19.355s     0  160.234ms       21.269s     0  112.002ms
-       32    100      25.816s     0  116.974ms       27.814s     0   27.655ms
-       32  1,000      18.193s     0  111.116ms       20.322s     1   -8.328ms
-       32  2,000      18.193s     0  111.116ms       20.322s     1   -8.328ms
+        4    100      27.079s     0  200.666ms       29.284s     0  187.714ms
+        4  1,000      26.262s     0  204.407ms       25.376s     0  184.124ms
+        4  2,000      26.262s     0  204.407ms       25.376s     0  184.124ms
+       16    100      26.088s     0  168.253ms       27.956s     0  121.618ms
+       16  1,000      19.523s     0  154.267ms       21.269s     0  112.002ms
+       16  2,000      19.523s     0  154.267ms       21.269s     0  112.002ms
+       32    100      25.954s     0  112.253ms       27.828s     0   33.801ms
+       32  1,000      18.425s     0  116.645ms       20.331s     1   -8.328ms
+       32  2,000      18.425s     0  116.645ms       20.331s     1   -8.328ms
 
     Declustered: use --batch 16 --rate 1000 --buffer 250ms.
-      The rebuild takes up to 19.355s. The least slack is 160.234ms, with --fail 4 --seed 11.
+      The rebuild takes up to 19.523s. The least slack is 154.267ms, with --fail 0 --seed 7.
 
     Conventional: use --batch 4 --rate 1000 --buffer 250ms.
       The rebuild takes up to 25.376s. The least slack is 184.124ms, with --fail 0 --seed 7.
@@ -683,14 +683,14 @@ test "a plan doubles a buffer that's too short, as far as each layout needs" wit
 
                  declustered                    conventional
     Batch  Rate      rebuild   late      slack       rebuild  late       slack
-       16   200      10.133s  1,021  -66.044ms       10.472s   660  -136.347ms
-       32   200       9.667s  1,565   -123.9ms       10.134s   721  -249.196ms
+       16   200      10.219s    916  -66.044ms       10.472s   660  -136.347ms
+       32   200       9.815s  1,257   -109.9ms       10.149s   719  -249.196ms
 
     Declustered: the buffer is too short, so use --batch 16 --rate 200 --buffer 120.4ms.
-      The rebuild takes up to 10.109s. The least slack is 24.256ms, with --fail 4 --seed 5.
+      The rebuild takes up to 10.236s. The least slack is 24.256ms, with --fail 4 --seed 5.
 
     Conventional: the buffer is too short, so use --batch 16 --rate 200 --buffer 240.8ms.
-      The rebuild takes up to 10.483s. The least slack is 74.353ms, with --fail 3 --seed 4.
+      The rebuild takes up to 10.486s. The least slack is 74.353ms, with --fail 3 --seed 4.
 
     """
   with_tool(() => { expect run_command(arguments) == CommandResult { stdout } })
@@ -704,10 +704,10 @@ test "a plan says when no setting is safe, with the longest buffer that it tried
     It has 7 blocks. Each disk is in 3, and each pair of disks in 1.
     Each setting meets 3 trials, failing 3 of the 7 disks.
 
-                 declustered                       conventional
-    Batch  Rate      rebuild     late       slack       rebuild     late    slack
-        2   100        3m46s  164,220  -921.467ms        11m31s  224,282  -1.992s
-        8   100        1m13s   58,903      -840ms         2m51s   57,119  -2.070s
+                 declustered                   conventional
+    Batch  Rate      rebuild     late   slack       rebuild     late    slack
+        2   100        3m42s  165,663  -926ms        11m39s  226,967  -2.142s
+        8   100        1m18s   62,190  -880ms         2m52s   57,871  -2.070s
 
     Declustered: no setting is safe, with buffers up to 1600ms.
 
@@ -896,7 +896,7 @@ test "a capacity fills the design's disks, and the groups may need more" with sc
            7          293        4.1%             0        0.0%
            8          288        4.0%             0        0.0%
            9          288        4.0%             0        0.0%
-          10          290        4.1%             0        0.0%
+          10          290        4.0%             0        0.0%
           11          290        4.1%             0        0.0%
           12          288        4.0%          idle           -
 
@@ -922,12 +922,12 @@ test "with no idle disk, both layouts fill the capacity" with scenarios {
 
                                  declustered  conventional
     Stripes                            3,600         3,600
-    Time to rebuild disk 4           32.441s       32.636s
+    Time to rebuild disk 4           32.666s       32.689s
     Pieces rebuilt again               1,800         1,800
     Survivors with extra load         8 of 8        2 of 8
-    Busiest one's extra time           34.0%         61.0%
-    Audio reads                        1,037         1,044
-    Late audio reads                       0            27
+    Busiest one's extra time           33.8%         61.0%
+    Audio reads                        1,045         1,045
+    Late audio reads                       0            25
     Late with no failure                   0             0
     Reads of lost audio                    0             0
     Stripes lost                           0             0
@@ -936,24 +936,24 @@ test "with no idle disk, both layouts fill the capacity" with scenarios {
 
               declustered              conventional
     Survivor  extra reads  extra time   extra reads  extra time
-           0          784       33.8%             0        0.0%
-           1          788       34.0%             0        0.0%
-           2          787       33.9%             0        0.0%
-           3          788       34.0%         3,144       61.0%
-           5          788       34.0%         3,144       61.0%
-           6          787       33.9%             0        0.0%
-           7          788       34.0%             0        0.0%
-           8          784       33.8%             0        0.0%
+           0          785       33.6%             0        0.0%
+           1          788       33.8%             0        0.0%
+           2          787       33.7%             0        0.0%
+           3          789       33.8%         3,145       61.0%
+           5          789       33.8%         3,145       61.0%
+           6          787       33.7%             0        0.0%
+           7          788       33.8%             0        0.0%
+           8          785       33.6%             0        0.0%
 
     Declustered: the music keeps playing.
 
-    Conventional: the music stops 27 times, for up to 64.558ms.
+    Conventional: the music stops 25 times, for up to 52ms.
       At 268.856ms, stream 20 waits 33.144ms.
       At 741.359ms, stream 8 waits 40.641ms.
       At 770.436ms, stream 0 waits 25.564ms.
       At 801.709ms, stream 4 waits 8.291ms.
       At 1.232s, stream 14 waits 29.755ms.
-      --all lists 22 more.
+      --all lists 20 more.
 
     """
   with_tool(() => { expect run_command(arguments) == CommandResult { stdout } })
@@ -974,11 +974,11 @@ test "a run that's sized by capacity can lose a second disk" with scenarios {
     Stripes                               70            70
     Time to rebuild disk 6         321.827ms     370.695ms
     Disk 2 fails during that             yes           yes
-    Time to rebuild disk 2         476.645ms     559.499ms
+    Time to rebuild disk 2         497.096ms     559.499ms
     Pieces rebuilt again                   0             0
     Survivors with extra load         7 of 7        4 of 7
-    Busiest one's extra time           40.3%         42.7%
-    Audio reads                           22            23
+    Busiest one's extra time           40.6%         42.7%
+    Audio reads                           23            23
     Late audio reads                       0             0
     Late with no failure                   0             0
     Reads of lost audio                    1             0
@@ -988,13 +988,13 @@ test "a run that's sized by capacity can lose a second disk" with scenarios {
 
               declustered              conventional
     Survivor  extra reads  extra time   extra reads  extra time
-           0           12       24.0%            40       41.9%
-           1           21       40.3%            40       42.7%
-           2            6       12.2%             0        0.0%
-           3           20       39.4%            36       32.4%
-           4           21       40.3%            36       30.5%
-           5           20       39.4%          idle           -
-           6            6       12.2%             0        0.0%
+           0           12       23.6%            40       41.9%
+           1           21       40.6%            40       42.7%
+           2            6       11.9%             0        0.0%
+           3           20       38.7%            36       32.4%
+           4           21       39.5%            36       30.5%
+           5           20       38.7%          idle           -
+           6            6       11.9%             0        0.0%
 
     Declustered: 4 stripes are lost.
       Stripe 47 is lost.
@@ -1105,11 +1105,11 @@ test "a plan can be sized by capacity" with scenarios {
 
                  declustered                   conventional
     Batch  Rate      rebuild  late      slack       rebuild  late      slack
-        8   200      24.837s     0  175.966ms       29.514s     0  133.142ms
-       32   200      19.927s     0   78.392ms       25.699s    14  -10.459ms
+        8   200      25.034s     0  174.943ms       29.514s     0  133.142ms
+       32   200      20.225s     0    76.94ms       25.699s    12  -21.991ms
 
     Declustered: use --batch 32 --rate 200 --buffer 250ms.
-      The rebuild takes up to 19.927s. The least slack is 78.392ms, with --fail 6 --seed 7.
+      The rebuild takes up to 20.225s. The least slack is 76.94ms, with --fail 7 --seed 8.
 
     Conventional: use --batch 8 --rate 200 --buffer 250ms.
       The rebuild takes up to 29.514s. The least slack is 133.142ms, with --fail 4 --seed 5.

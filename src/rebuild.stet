@@ -1,7 +1,8 @@
 // Paces the rebuild of one disk, and interrupts it.
 //
-// It asks the survivors for a batch of stripes at once, and writes each piece to the spare, in
-// order, as its reads arrive. The next batch waits for the last write, and for the throttle.
+// It asks the survivors for a batch of stripes at once, and writes the pieces to the spare one at a
+// time. Each waits for its reads, and for the write and any checkpoint before it. The next batch
+// waits for the last write, and for the throttle.
 import ./array { Array }
 import ./drives { Delay, Drives }
 import ./layout { Place }
@@ -114,12 +115,5 @@ fn Rebuild.write_piece(edit self, edit array: Array, edit drives: Drives) {
     done_at = drives.flush(@disk, now)
   }
 
-  @next_batch_at = max(@next_batch_at, done_at)
-  @due = if @arrivals.first() is some(arrival) {
-    max(now, arrival)
-  } else if is_last {
-    done_at
-  } else {
-    @next_batch_at
-  }
+  @due = if is_last { done_at } else { max(done_at, @arrivals.first() else @next_batch_at) }
 }

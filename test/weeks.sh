@@ -14,13 +14,13 @@ Disk 0 fails, and disk 1 fails 1000h00m00s later, with 300 streams playing. A re
 
                              declustered  conventional
 Stripes                           20,006        20,006
-Time to rebuild disk 0             2m32s        10m51s
+Time to rebuild disk 0             2m52s        13m17s
 Disk 1 fails during that              no            no
-Time to rebuild disk 1             2m28s        10m09s
+Time to rebuild disk 1             2m46s        12m57s
 Pieces rebuilt again                   0             0
 Survivors with extra load         7 of 7        3 of 7
-Busiest one's extra time           37.3%         35.1%
-Audio reads                    1,170,209     1,441,706
+Busiest one's extra time           33.5%         30.0%
+Audio reads                    1,181,751     1,552,159
 Late audio reads                       0             0
 Late with no failure                   0             0
 Reads of lost audio                    0             0
@@ -30,13 +30,13 @@ Blocks read back as written       40,012        40,012
 
           declustered              conventional
 Survivor  extra reads  extra time   extra reads  extra time
-       0        4,027       18.7%        21,554       17.7%
-       1        3,970       18.5%        21,302       17.4%
-       2        7,977       37.1%        42,856       35.1%
-       3        7,997       37.2%             0        0.0%
-       4        7,997       37.2%             0        0.0%
-       5        8,010       37.3%             0        0.0%
-       6        7,990       37.2%          idle           -
+       0        4,078       16.8%        22,272       14.8%
+       1        4,027       16.6%        22,628       15.1%
+       2        8,097       33.4%        44,900       30.0%
+       3        8,105       33.4%             0        0.0%
+       4        8,111       33.5%             0        0.0%
+       5        8,113       33.5%             0        0.0%
+       6        8,099       33.4%          idle           -
 
 Declustered: the music keeps playing.
 
