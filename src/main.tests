@@ -717,6 +717,50 @@ test "a plan says when no setting is safe, with the longest buffer that it tried
   with_tool(() => { expect run_command(arguments) == CommandResult { stdout } })
 }
 
+test "a plan gives no advice for a station that may overload healthy disks" with scenarios {
+  arguments = "plan 7 3 --capacity 400 --streams 600 --block-time 1s --buffer 10s --batches 64 "
+    + "--rates 200"
+  stdout = """
+    Design for 7 disks and width 3: a projective plane.
+    It has 7 blocks. Each disk is in 3, and each pair of disks in 1.
+    Capacity is 400. The fullest disk holds 399 declustered, and 466 conventional.
+    Each setting meets 7 trials, failing 7 of the 7 disks.
+
+                 declustered                    conventional
+    Batch  Rate      rebuild     late    slack       rebuild     late    slack
+       64   200        2m26s  261,139  -1.856s         3m40s  150,436  -6.042s
+
+    Declustered: no advice, since the streams may overload even healthy disks.
+
+    Conventional: no advice, since the streams may overload even healthy disks.
+
+    """
+  with_tool(() => { expect run_command(arguments) == CommandResult { stdout } })
+}
+
+test "an idle disk can leave the groups overloaded, while the design gets advice" with scenarios {
+  arguments = "plan 7 3 --capacity 60 --streams 60 --block-time 140ms --buffer 1s --pause 1s "
+    + "--batches 8,32 --rates 200 --trials 3"
+  stdout = """
+    Design for 7 disks and width 3: a projective plane.
+    It has 7 blocks. Each disk is in 3, and each pair of disks in 1.
+    Capacity is 60. The fullest disk holds 60 declustered, and 70 conventional.
+    Each setting meets 3 trials, failing 3 of the 7 disks.
+
+                 declustered                 conventional
+    Batch  Rate      rebuild   late   slack       rebuild   late   slack
+        8   200      11.512s  1,125  -388ms       17.686s  4,393  -616ms
+       32   200       6.790s    891  -344ms        8.428s  1,938  -700ms
+
+    Declustered: the buffer is too short, so use --batch 32 --rate 200 --buffer 4000ms.
+      The rebuild takes up to 6.790s. The least slack is 1.757s, with --fail 0 --seed 1.
+
+    Conventional: no advice, since the streams may overload even healthy disks.
+
+    """
+  with_tool(() => { expect run_command(arguments) == CommandResult { stdout } })
+}
+
 test "a plan never advises a setting that's unread" with scenarios {
   arguments = "plan 7 3 --stripes 70 --interruptions 0 --streams 2 --batches 1,30,1000 "
     + "--rates 2,1000 --trials 2 --margin 236ms"
