@@ -33,6 +33,16 @@ pub fn make(design: Design, trials: Trials, settings: [Setting], margin: Delay) 
     }
   }
 
+  // No setting is advised for a layout that may be overloaded.
+  spec grouped_disks = design.disks / design.width * design.width
+  claim if succeeds and result.declustered.choice is :best(_) {
+    has_time_to_spare(trials.base, design.disks)
+  }
+
+  claim if succeeds and result.conventional.choice is :best(_) {
+    has_time_to_spare(trials.base, grouped_disks)
+  }
+
   // Each layout's advice is the right choice from a survey at the buffer that it names.
   claim if succeeds
       and with_buffer(trials, result.declustered.buffer).survey(design, settings) returns survey {
@@ -70,6 +80,13 @@ pub fn make(design: Design, trials: Trials, settings: [Setting], margin: Delay) 
 fn with_buffer(trials: Trials, buffer: Delay) -> Trials {
   station = Station { ..trials.base.station, buffer }
   Trials { ..trials, base: Scenario { ..trials.base, station } }
+}
+
+// While a block plays, the disks have more time than it takes to seek and read one for each stream.
+// This is in exact numbers, since a Duration stops growing.
+spec fn has_time_to_spare(scenario: Scenario, disks: Int) -> Bool {
+  read_time = scenario.timing.seek.micros() + scenario.timing.transfer.micros()
+  scenario.station.block_time.micros() * disks > read_time * scenario.station.streams
 }
 
 spec fn is_safe(summary: Summary, margin: Duration) -> Bool {

@@ -2,7 +2,7 @@ import ./catalog
 import ./drives { Timing }
 import ./playout { Tally }
 import ./rebuild { Policy }
-import ./samples { Sample }
+import ./samples { Sample, disks_of }
 import ./simulation { Outcome, Rehearsal }
 
 fn row(batch: Int, rate: Int, took: Duration, least_slack: Duration?) -> Summary {
@@ -131,5 +131,29 @@ test "full simulations bear out the advice, and find nothing quicker and no shor
       :none_safe => expect safe.is_empty() and not is_unread and advice.buffer == given * 16
       :all_unread => expect is_unread and advice.buffer == given
     }
+  }
+}
+
+// The buffer outlasts these rebuilds, so their tables show no sign of an overload.
+test "a layout gets advice just when the disks that hold its stripes can carry the streams" (
+  sample: Sample,
+  seek: Few,
+  transfer: Few,
+  reads_per_block_time: Few,
+  streams: (Few, Few),
+) {
+  timing = Timing { seek: (seek - 1) * 1ms, transfer: transfer * 1ms }
+  block_time = (timing.seek + timing.transfer) * reads_per_block_time
+  station = Station { streams: streams.0 * streams.1, block_time, buffer: 1h, seed: 1 }
+  policy = Policy { ..base.policy, interruptions: 1, pause: block_time }
+  scenario = Scenario { ..base, timing, station, policy }
+  design = design_of(sample)
+  plan = make(design, Trials { base: scenario, count: 2 }, [Setting { batch: 8, rate: 900 }], 0s)
+
+  (declustered, conventional) = simulation.layouts(design, scenario)
+  for (layout, advice) in [(declustered, plan.declustered), (conventional, plan.conventional)] {
+    var used = Set<Int>()
+    for stripe in 0..layout.stripes() { used.extend(disks_of(layout, stripe)) }
+    expect (advice.choice is :best(_)) == (station.streams < reads_per_block_time * used.size)
   }
 }
