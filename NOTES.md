@@ -25,6 +25,7 @@
 12. The line on capacity gives the true counts for the layouts that were simulated.
 13. A plan's advice can be replayed in `simulate` with the same `--capacity`.
 14. When a second disk fails, at most one of the pieces that count as rebuilt is still to be written.
+15. A plan never advises a setting for a layout that may be overloaded.
 
 ## Other rules
 - There are 3 to 256 disks, numbered from 0, since a disk's number is one byte. `simulate --help`
@@ -94,5 +95,8 @@
   rate. It names the earliest trial that has the least slack.
 - If no setting is safe in a layout, the buffer is doubled up to four times, until one is. A
   doubling that would pass 24h isn't tried. The table always shows the buffer as given.
+- A layout that may be overloaded is told so whatever its table shows, even `unread`. No longer
+  buffer is tried for it. It still runs at those that are tried for the other layout, but only to
+  see that `simulate` wouldn't refuse that one's advice as too long, which would break rule 8.
 - The options in the advice can be pasted into `simulate`, so a buffer is in exact milliseconds.
 - `plan 36 6` takes two minutes at most, and a large plan at most twice `simulate`'s memory.

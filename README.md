@@ -73,6 +73,15 @@ longest rebuild is shortest. If there's none, it tries again with the buffer dou
 times. To replay the tightest trial, paste the advice's options into `simulate`, with any others
 that it shares with the plan, such as `--capacity`.
 
+A layout *may be overloaded* if `--streams` times the sum of `--seek` and `--transfer` is at least
+`--block-time` times its disks, leaving out idle ones. A buffer could then look safe merely by
+outlasting the rebuild. So whatever its table shows, no longer buffer is tried for it, and its whole
+advice is this line. The other layout is judged by itself, and the exit is still 0.
+
+    Declustered: no advice, since the streams may overload even healthy disks.
+
+That rule assumes a seek for every read, and a station just below it may still fall behind.
+
 **Safe means safe in these trials.** Another seed, a second failure or a real disk may do worse.
 With `36 6 --batch 36 --rate 160`, the groups play on through the first 13 trials, and stop three
 times in the full 36. So leave a margin, and ask for more trials if it's close.

@@ -697,6 +697,28 @@ test "a plan doubles a buffer that's too short, as far as each layout needs" wit
 }
 
 test "a plan says when no setting is safe, with the longest buffer that it tried" with scenarios {
+  arguments = "plan 7 3 --stripes 700 --pause 1s --block-time 500ms --streams 200 --batches 2,8 "
+    + "--rates 100 --buffer 10ms --trials 3"
+  stdout = """
+    Design for 7 disks and width 3: a projective plane.
+    It has 7 blocks. Each disk is in 3, and each pair of disks in 1.
+    Each setting meets 3 trials, failing 3 of the 7 disks.
+
+                 declustered                  conventional
+    Batch  Rate      rebuild    late   slack       rebuild     late    slack
+        2   100      52.627s  54,538  -334ms         5m35s  250,614  -1.186s
+        8   100      30.094s  28,817  -354ms         1m35s   70,148  -1.276s
+
+    Declustered: no setting is safe, with buffers up to 160ms.
+
+    Conventional: no setting is safe, with buffers up to 160ms.
+
+    """
+  with_tool(() => { expect run_command(arguments) == CommandResult { stdout } })
+}
+
+test "a plan names an overload, and not the buffer, as the reason that no setting is safe"
+    with scenarios {
   arguments = "plan 7 3 --stripes 700 --pause 1s --block-time 500ms --streams 270 --batches 2,8 "
     + "--rates 100 --buffer 100ms --trials 3"
   stdout = """
@@ -709,9 +731,9 @@ test "a plan says when no setting is safe, with the longest buffer that it tried
         2   100        3m42s  165,663  -926ms        11m39s  226,967  -2.142s
         8   100        1m18s   62,190  -880ms         2m52s   57,871  -2.070s
 
-    Declustered: no setting is safe, with buffers up to 1600ms.
+    Declustered: no advice, since the streams may overload even healthy disks.
 
-    Conventional: no setting is safe, with buffers up to 1600ms.
+    Conventional: no advice, since the streams may overload even healthy disks.
 
     """
   with_tool(() => { expect run_command(arguments) == CommandResult { stdout } })
@@ -759,6 +781,15 @@ test "an idle disk can leave the groups overloaded, while the design gets advice
 
     """
   with_tool(() => { expect run_command(arguments) == CommandResult { stdout } })
+}
+
+test "a plan names an overload even if every setting is unread" with scenarios {
+  arguments = "plan 3 2 --stripes 3 --interruptions 0 --seek 1s --streams 300 --block-time 100s "
+    + "--batches 8 --rates 100 --trials 100"
+  with_tool(() => {
+    report = run_command(arguments).stdout
+    expect report.count(" unread") == 2 and report.count("the streams may overload") == 2
+  })
 }
 
 test "a plan never advises a setting that's unread" with scenarios {

@@ -14,7 +14,7 @@ pub data SafeSetting {
   tightest_trial: Int,
 }
 
-pub type Choice = best(SafeSetting) | none_safe | all_unread
+pub type Choice = best(SafeSetting) | none_safe | all_unread | may_overload
 
 // If no setting is safe, `buffer` is the longest that was tried.
 pub data Advice { buffer: Delay, choice: Choice }
@@ -33,31 +33,34 @@ pub fn make(design: Design, trials: Trials, settings: [Setting], margin: Delay) 
     }
   }
 
-  // No setting is advised for a layout that may be overloaded.
+  // Just the layouts that may be overloaded are told so, in place of any setting or longer buffer.
   spec grouped_disks = design.disks / design.width * design.width
-  claim if succeeds and result.declustered.choice is :best(_) {
-    has_time_to_spare(trials.base, design.disks)
+  claim if succeeds {
+    heeds_the_load(result.declustered, trials.base, design.disks)
   }
 
-  claim if succeeds and result.conventional.choice is :best(_) {
-    has_time_to_spare(trials.base, grouped_disks)
+  claim if succeeds {
+    heeds_the_load(result.conventional, trials.base, grouped_disks)
   }
 
-  // Each layout's advice is the right choice from a survey at the buffer that it names.
+  // Any other advice is the right choice from a survey at the buffer that it names.
   claim if succeeds
       and with_buffer(trials, result.declustered.buffer).survey(design, settings) returns survey {
-    is_right(result.declustered.choice, survey.declustered, margin)
+    result.declustered.choice is :may_overload
+      or is_right(result.declustered.choice, survey.declustered, margin)
   }
 
   claim if succeeds
       and with_buffer(trials, result.conventional.buffer).survey(design, settings) returns survey {
-    is_right(result.conventional.choice, survey.conventional, margin)
+    result.conventional.choice is :may_overload
+      or is_right(result.conventional.choice, survey.conventional, margin)
   }
 
   var buffer = trials.base.station.buffer
   as_given = trials.survey(design, settings)
-  var declustered = Advice { buffer, choice: choose(as_given.declustered, margin) }
-  var conventional = Advice { buffer, choice: choose(as_given.conventional, margin) }
+  idle = design.disks % design.width
+  var declustered = first_advice(trials.base, design.disks, as_given.declustered, margin)
+  var conventional = first_advice(trials.base, design.disks - idle, as_given.conventional, margin)
   for _ in 0..max_doublings {
     if declustered.choice is not :none_safe and conventional.choice is not :none_safe { break }
     if buffer == 0s { break }  // Doubling it would only repeat the trials.
@@ -77,6 +80,14 @@ pub fn make(design: Design, trials: Trials, settings: [Setting], margin: Delay) 
   Plan { as_given, declustered, conventional }
 }
 
+// Judges a layout that uses this many disks, at the buffer as given. Trials can't rule out an
+// overload, since a buffer may merely outlast their rebuilds.
+fn first_advice(base: Scenario, disks: Int, summaries: [Summary], margin: Delay) -> Advice {
+  Station { streams, block_time, buffer, .. } = base.station
+  may_overload = (base.timing.seek + base.timing.transfer) * streams >= block_time * disks
+  Advice { buffer, choice: if may_overload { :may_overload } else { choose(summaries, margin) } }
+}
+
 fn with_buffer(trials: Trials, buffer: Delay) -> Trials {
   station = Station { ..trials.base.station, buffer }
   Trials { ..trials, base: Scenario { ..trials.base, station } }
@@ -87,6 +98,11 @@ fn with_buffer(trials: Trials, buffer: Delay) -> Trials {
 spec fn has_time_to_spare(scenario: Scenario, disks: Int) -> Bool {
   read_time = scenario.timing.seek.micros() + scenario.timing.transfer.micros()
   scenario.station.block_time.micros() * disks > read_time * scenario.station.streams
+}
+
+spec fn heeds_the_load(advice: Advice, scenario: Scenario, disks: Int) -> Bool {
+  if has_time_to_spare(scenario, disks) { return advice.choice is not :may_overload }
+  advice.choice is :may_overload and advice.buffer == scenario.station.buffer
 }
 
 spec fn is_safe(summary: Summary, margin: Duration) -> Bool {
@@ -123,6 +139,7 @@ spec fn is_right(choice: Choice, summaries: [Summary], margin: Duration) -> Bool
     :none_safe => (every summary in summaries { not is_safe(summary, margin) })
       and any summary in summaries { summary.least_slack is not none }
     :all_unread => every summary in summaries { summary.least_slack is none }
+    :may_overload => false  // No survey shows that.
   }
 }
 

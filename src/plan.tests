@@ -130,6 +130,7 @@ test "full simulations bear out the advice, and find nothing quicker and no shor
       }
       :none_safe => expect safe.is_empty() and not is_unread and advice.buffer == given * 16
       :all_unread => expect is_unread and advice.buffer == given
+      :may_overload => panic("three streams overload no sample")
     }
   }
 }
@@ -156,4 +157,24 @@ test "a layout gets advice just when the disks that hold its stripes can carry t
     for stripe in 0..layout.stripes() { used.extend(disks_of(layout, stripe)) }
     expect (advice.choice is :best(_)) == (station.streams < reads_per_block_time * used.size)
   }
+}
+
+test "a layout may be overloaded from exactly its limit, and then its buffer isn't doubled" {
+  // A read takes 14 ms, so 42 streams take 84 ms of seven disks' time, or 98 ms of six's.
+  overloaded = Advice { buffer: 30ms, choice: :may_overload }
+  doubled = Advice { buffer: 480ms, choice: :none_safe }
+  (block_time, expected) = each(
+    (84ms, (overloaded, overloaded)),
+    (84001us, (doubled, overloaded)),
+    (98ms, (doubled, overloaded)),
+    (98001us, (doubled, doubled)),
+  )
+  scenario = Scenario { ..base, station: Station { ..base.station, streams: 42, block_time } }
+  plan = make(
+    design_of(:fano),
+    Trials { base: scenario, count: 1 },
+    [Setting { batch: 8, rate: 900 }],
+    1h,
+  )
+  expect (plan.declustered, plan.conventional) == expected
 }

@@ -42,6 +42,7 @@ fn slack_text(slack: Duration?) -> Text {
 fn advice_text(advice: Advice, trials: Trials, disks: DiskCount) -> Text {
   buffer = exact_milliseconds(advice.buffer)
   match advice.choice {
+    :may_overload => "no advice, since the streams may overload even healthy disks"
     :all_unread => "the rebuild ends before any audio is read"
     :none_safe => "no setting is safe, with buffers up to {buffer}"
     :best(best) => {
