@@ -521,6 +521,124 @@ test "an hour of a long wait is played, and the times after it include the rest"
   with_tool(() => { expect run_command(arguments) == CommandResult { stdout } })
 }
 
+test "a month's report says how much of it was skipped" with scenarios {
+  arguments = "simulate 13 4 --capacity 400 --buffer 20ms --second 1 --after 720h"
+  stdout = """
+    Design for 13 disks and width 4: a projective plane.
+    It has 13 blocks. Each disk is in 4, and each pair of disks in 1.
+    Capacity is 400. The fullest disk holds 400 declustered, and 434 conventional.
+    Declustered: each pair of disks shares 100 stripes.
+    Conventional: 3 groups of 4 disks, and 1 left idle.
+    Disk 0 fails, and disk 1 fails 720h00m00s later, with 32 streams playing. A rebuild meets 3 interruptions.
+
+                                 declustered  conventional
+    Stripes                            1,300         1,302
+    Time to rebuild disk 0             1m39s         1m40s
+    Disk 1 fails during that              no            no
+    Wait skipped, not played      718h58m20s    718h58m19s
+    Time to rebuild disk 1             1m39s         1m40s
+    Pieces rebuilt again               1,200         1,300
+    Survivors with extra load       13 of 13       4 of 13
+    Busiest one's extra time            4.1%          7.6%
+    Audio reads                       20,263        20,272
+    Late audio reads                      33            36
+    Late with no failure                   1             0
+    Reads of lost audio                    0             0
+    Stripes lost                           0             0
+    Blocks lost                            0             0
+    Blocks read back as written        3,900         3,906
+
+              declustered              conventional
+    Survivor  extra reads  extra time   extra reads  extra time
+           0          290        2.0%         1,195        3.8%
+           1          288        2.0%         1,203        3.8%
+           2          577        4.0%         2,398        7.6%
+           3          578        4.0%         2,398        7.6%
+           4          582        4.1%             0        0.0%
+           5          582        4.1%             0        0.0%
+           6          579        4.1%             0        0.0%
+           7          583        4.1%             0        0.0%
+           8          577        4.0%             0        0.0%
+           9          578        4.0%             0        0.0%
+          10          579        4.0%             0        0.0%
+          11          580        4.1%             0        0.0%
+          12          578        4.0%          idle           -
+
+    Declustered: the music stops 33 times, for up to 160.39ms.
+      At 133.14ms, stream 20 waits 48.86ms.
+      At 23.763s, stream 5 waits 5.901ms.
+      At 32.118s, stream 11 waits 21.402ms.
+      At 32.536s, stream 24 waits 83.233ms.
+      At 32.998s, stream 10 waits 101.158ms.
+      --all lists 28 more.
+
+    Conventional: the music stops 36 times, for up to 277.158ms.
+      At 133.14ms, stream 20 waits 168.86ms.
+      At 1.236s, stream 28 waits 33.826ms.
+      At 3.832s, stream 21 waits 2.876ms.
+      At 32.118s, stream 11 waits 189.402ms.
+      At 32.536s, stream 24 waits 259.233ms.
+      --all lists 31 more.
+
+    """
+  with_tool(() => { expect run_command(arguments) == CommandResult { stdout } })
+}
+
+test "if only one layout skipped any time, the other shows 0s" with scenarios {
+  arguments = "simulate 13 4 --capacity 403 --second 1 --after 3700s"
+  stdout = """
+    Design for 13 disks and width 4: a projective plane.
+    It has 13 blocks. Each disk is in 4, and each pair of disks in 1.
+    Capacity is 403. The fullest disk holds 400 declustered, and 434 conventional.
+    Declustered: each pair of disks shares 100 stripes.
+    Conventional: 3 groups of 4 disks, and 1 left idle.
+    Disk 0 fails, and disk 1 fails 1h01m40s later, with 32 streams playing. A rebuild meets 3 interruptions.
+
+                                 declustered  conventional
+    Stripes                            1,300         1,302
+    Time to rebuild disk 0             1m39s         1m40s
+    Disk 1 fails during that              no            no
+    Wait skipped, not played        66.127ms            0s
+    Time to rebuild disk 1             1m39s         1m40s
+    Pieces rebuilt again               1,200         1,300
+    Survivors with extra load       13 of 13       4 of 13
+    Busiest one's extra time            4.1%          7.6%
+    Audio reads                       20,263        20,268
+    Late audio reads                       0             4
+    Late with no failure                   0             0
+    Reads of lost audio                    0             0
+    Stripes lost                           0             0
+    Blocks lost                            0             0
+    Blocks read back as written        3,900         3,906
+
+              declustered              conventional
+    Survivor  extra reads  extra time   extra reads  extra time
+           0          290        2.0%         1,195        3.8%
+           1          288        2.0%         1,203        3.8%
+           2          577        4.0%         2,398        7.6%
+           3          578        4.0%         2,398        7.6%
+           4          582        4.1%             0        0.0%
+           5          582        4.1%             0        0.0%
+           6          579        4.1%             0        0.0%
+           7          583        4.1%             0        0.0%
+           8          577        4.0%             0        0.0%
+           9          578        4.0%             0        0.0%
+          10          579        4.0%             0        0.0%
+          11          580        4.1%             0        0.0%
+          12          578        4.0%          idle           -
+
+    Declustered: the music keeps playing.
+
+    Conventional: the music stops 4 times, for up to 47.158ms.
+      At 32.766s, stream 24 waits 29.233ms.
+      At 33.228s, stream 10 waits 47.158ms.
+      At 1h01m40s, stream 6 waits 45.42ms.
+      At 1h03m20s, stream 11 waits 23.402ms.
+
+    """
+  with_tool(() => { expect run_command(arguments) == CommandResult { stdout } })
+}
+
 test "a second failure during the first rebuild has no wait before it" with scenarios {
   arguments = "simulate 7 3 --stripes 70 --streams 4 --second 1 --after 40s"
   stdout = """
