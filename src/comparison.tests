@@ -1,5 +1,5 @@
 import ./catalog
-import ./drives { Timing }
+import ./drives { Delay, Timing }
 import ./playout { LateRead, Station, Tally }
 import ./rebuild { Policy }
 import ./samples { FewStripes, Sample, disks_of }
@@ -58,7 +58,7 @@ test "each late read and lost stripe is either listed or counted as left out" {
 type Drawn { sample: Sample, stripes: FewStripes, first: u8, second: (u8, u8)? }
 
 // Returns the results, and each line of their report as a list of words.
-fn Drawn.simulate(self) -> (Comparison, List<List<Text>>) {
+fn Drawn.simulate(self, max_played_wait: Delay = 1h) -> (Comparison, List<List<Text>>) {
   disks = @sample.disks
   found = catalog.find(disks, @sample.width) else panic("every sample has a design")
   failed_disk = Int(@first) % disks
@@ -67,7 +67,7 @@ fn Drawn.simulate(self) -> (Comparison, List<List<Text>>) {
     at: Int(wait) * 2ms,
   })
 
-  scenario = Scenario { ..base, stripes: @stripes, failed_disk, second_failure }
+  scenario = Scenario { ..base, stripes: @stripes, failed_disk, second_failure, max_played_wait }
   both = simulation.compare(found.design, scenario)
   text = report(found.design, scenario, both)
   (both, text.lines().map(line => line.words().map(word => "{word}")))
@@ -111,5 +111,25 @@ test "the report calls a disk idle exactly when no stripe uses it" (drawn: Drawn
 
       expect (cell == "idle") == not used.has(disk)
     }
+  }
+}
+
+test "the report gives each layout's time that wasn't played, unless there's none" (
+  drawn: Drawn,
+  played_millis: u8,
+) {
+  max_played_wait = Int(played_millis) * 1ms
+  (both, lines) = drawn.simulate(max_played_wait)
+  unplayed = [both.declustered, both.conventional].map(outcome => {
+    [first, second] = outcome.repairs else return 0s
+    max(second.failed_at - first.took - max_played_wait, 0s)
+  })
+
+  label = "Wait skipped, not played"
+  found = lines.find_where(line => line.join(" ").starts_with(label))
+  expect (found is not none) == unplayed.any(time => time > 0s)
+  if found is some(at) {
+    expect lines[at - 1].join(" ").contains("fails during that")
+    expect row_of(lines, label) == unplayed.map(time => time_text(time))
   }
 }
