@@ -26,6 +26,7 @@
 13. A plan's advice can be replayed in `simulate` with the same `--capacity`.
 14. When a second disk fails, at most one of the pieces that count as rebuilt is still to be written.
 15. A plan never advises a setting for a layout that may be overloaded.
+16. A report that skipped time says how much, for each layout.
 
 ## Other rules
 - There are 3 to 256 disks, numbered from 0, since a disk's number is one byte. `simulate --help`

@@ -108,6 +108,7 @@ trials it has. The table adds some 600 bytes for each setting.
 - **Between failures.** If the first rebuild ends before the second disk fails, the station plays on
   through the wait, for one hour at most, and those reads count like any others. The rest of the
   wait is skipped, with the streams and disks as they stand. The wait is in neither rebuild's time.
+  If either layout skipped any, the row "Wait skipped, not played" says how much each did.
 - **Extra load** is the reads that a survivor makes for the rebuild and in place of a dead disk. Its
   extra time is the share of the simulation that it spends on them, leaving out any wait between
   failures.

@@ -37,20 +37,24 @@ fn setup(design: Design, scenario: Scenario, both: Comparison) -> Text {
 fn totals(both: Comparison) -> Text {
   var rows: List<List<Text>> = [["", "declustered", "conventional"]]
   disks = surviving_disks(both)
-  conventional = total_rows(both.conventional, disks)
-  for i, (label, value) in total_rows(both.declustered, disks) {
+  has_skipped = both.declustered.skipped > 0s or both.conventional.skipped > 0s
+  conventional = total_rows(both.conventional, disks, has_skipped)
+  for i, (label, value) in total_rows(both.declustered, disks, has_skipped) {
     rows.push([label, value, conventional[i].1])
   }
 
   format_table(rows, [:left, :right, :right])
 }
 
-fn total_rows(outcome: Outcome, surviving: [Int]) -> List<(Text, Text)> {
+fn total_rows(outcome: Outcome, surviving: [Int], shows_skipped: Bool) -> List<(Text, Text)> {
   var rows: List<(Text, Text)> = [("Stripes", outcome.layout.stripes().with_commas())]
   for i, repair in outcome.repairs {
     if i > 0 {
       is_too_soon = outcome.rebuilt_in_time is not none
       rows.push(("Disk {repair.disk} fails during that", if is_too_soon { "yes" } else { "no" }))
+      if shows_skipped {
+        rows.push(("Wait skipped, not played", time_text(outcome.skipped)))
+      }
     }
 
     took = if is_idle(outcome, repair.disk) { "idle" } else { time_text(repair.took) }

@@ -480,21 +480,22 @@ test "an hour of a long wait is played, and the times after it include the rest"
     Conventional: 2 groups of 2 disks.
     Disk 0 fails, and disk 2 fails 100000h00m00s later, with 6 streams playing. A rebuild meets 0 interruptions.
 
-                                 declustered  conventional
-    Stripes                              600           600
-    Time to rebuild disk 0            2.974s        2.966s
-    Disk 2 fails during that              no            no
-    Time to rebuild disk 2            2.974s        2.974s
-    Pieces rebuilt again                   0             0
-    Survivors with extra load         4 of 4        2 of 4
-    Busiest one's extra time           47.3%         31.8%
-    Audio reads                       21,635        21,635
-    Late audio reads                       4             6
-    Late with no failure                   0             0
-    Reads of lost audio                    0             0
-    Stripes lost                           0             0
-    Blocks lost                            0             0
-    Blocks read back as written          600           600
+                                  declustered  conventional
+    Stripes                               600           600
+    Time to rebuild disk 0             2.974s        2.966s
+    Disk 2 fails during that               no            no
+    Wait skipped, not played     99998h59m57s  99998h59m57s
+    Time to rebuild disk 2             2.974s        2.974s
+    Pieces rebuilt again                    0             0
+    Survivors with extra load          4 of 4        2 of 4
+    Busiest one's extra time            47.3%         31.8%
+    Audio reads                        21,635        21,635
+    Late audio reads                        4             6
+    Late with no failure                    0             0
+    Reads of lost audio                     0             0
+    Stripes lost                            0             0
+    Blocks lost                             0             0
+    Blocks read back as written           600           600
 
               declustered              conventional
     Survivor  extra reads  extra time   extra reads  extra time

@@ -12,6 +12,7 @@ pub data Figures {
   repairs: List<Repair> = [],
   rebuilt_in_time: Int? = none,
   elapsed: Duration = 0s,
+  skipped: Duration = 0s,
   extra_loads: List<ExtraLoad>,
   playout: Tally = Tally {},
   late_without_failure: Int = 0,
@@ -61,6 +62,7 @@ pub fn figures(layout: Layout, scenario: Scenario, library_blocks: Int) -> Figur
     ..model.figures,
     rebuilt_in_time,
     elapsed: max(model.now, model.disks.map(disk => disk.free_at).max() else 0s),
+    skipped: model.skipped,
     playout: Tally { ..model.figures.playout, least_slack: model.slacks.min() },
     late_without_failure: healthy.figures.playout.late,
     lost_stripes: numbers(layout.stripes()).filter(stripe => model.is_lost(stripe)),

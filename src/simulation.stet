@@ -39,6 +39,7 @@ pub data Outcome {
   // If a second disk failed during the first one's rebuild, how many slots that had rebuilt.
   rebuilt_in_time: Int?,
   elapsed: Duration,  // including any wait between the rebuilds, whether played or skipped
+  skipped: Duration,  // the part of that wait that wasn't played
   extra_loads: List<ExtraLoad>,
   playout: Tally,
   late_without_failure: Int,  // in the same playout, for as long as it was played
@@ -225,6 +226,7 @@ fn simulate_layout(take layout: Layout, scenario: Scenario, library_blocks: Int)
     repairs,
     rebuilt_in_time: world.rebuilt_in_time,
     elapsed: world.elapsed(),
+    skipped: world.playout.skipped,
     extra_loads: world.drives.extra_loads(),
     playout: world.playout.tally,
     late_without_failure: late_without_failure(layout, scenario, library_blocks, world.now),

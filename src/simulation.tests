@@ -166,6 +166,7 @@ fn figures_of(outcome: Outcome) -> Figures {
     repairs: outcome.repairs,
     rebuilt_in_time: outcome.rebuilt_in_time,
     elapsed: outcome.elapsed,
+    skipped: outcome.skipped,
     extra_loads: outcome.extra_loads,
     playout: outcome.playout,
     late_without_failure: outcome.late_without_failure,

@@ -16,6 +16,7 @@ Disk 0 fails, and disk 1 fails 1000h00m00s later, with 300 streams playing. A re
 Stripes                           20,006        20,006
 Time to rebuild disk 0             2m52s        13m17s
 Disk 1 fails during that              no            no
+Wait skipped, not played      998h57m07s    998h46m42s
 Time to rebuild disk 1             2m46s        12m57s
 Pieces rebuilt again                   0             0
 Survivors with extra load         7 of 7        3 of 7
