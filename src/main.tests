@@ -958,6 +958,26 @@ test "a plan says when every setting is unread, and tries no buffer past 24 hour
   with_tool(() => { expect run_command(arguments) == CommandResult { stdout } })
 }
 
+test "a plan doesn't say that no audio was read when only some trials read none" with scenarios {
+  arguments = "plan 7 3 --stripes 20 --streams 1 --buffer 1ms --interruptions 0 "
+    + "--block-time 200ms --batches 16 --rates 100"
+  stdout = """
+    Design for 7 disks and width 3: a projective plane.
+    It has 7 blocks. Each disk is in 3, and each pair of disks in 1.
+    Each setting meets 7 trials, failing 7 of the 7 disks.
+
+                 declustered                conventional
+    Batch  Rate      rebuild  late   slack       rebuild  late   slack
+       16   100         76ms     1  unread          80ms     1  unread
+
+    Declustered: no advice, since every setting has a trial that reads no audio.
+
+    Conventional: no advice, since every setting has a trial that reads no audio.
+
+    """
+  with_tool(() => { expect run_command(arguments) == CommandResult { stdout } })
+}
+
 test "a plan refuses a bad option with exit 2, and names it" with scenarios {
   var cases: List<(Text, Text)> = [
     ("--batch 8", "--batch."),
