@@ -1,5 +1,6 @@
 import ./catalog
 import ./drives { Timing }
+import ./plan_report
 import ./playout { Tally }
 import ./rebuild { Policy }
 import ./samples { Sample, disks_of }
@@ -177,4 +178,22 @@ test "a layout may be overloaded from exactly its limit, and then its buffer isn
     1h,
   )
   expect (plan.declustered, plan.conventional) == expected
+}
+
+test "what a plan says of a layout is true of its full simulations" (drawn: Drawn) {
+  settings = trials.settings([drawn.batches.0, drawn.batches.1], [drawn.rates.0 * 100])
+  margin = Int(drawn.margin) * 2ms
+  station = Station { ..base.station, seed: drawn.seed }
+  to_run = Trials { base: Scenario { ..base, station }, count: drawn.count }
+  plan = make(design_of(drawn.sample), to_run, settings, margin)
+  report = plan_report.report(drawn.sample.disks, to_run, plan)
+  for (name, advice) in [("Declustered", plan.declustered), ("Conventional", plan.conventional)] {
+    line = report.lines().first_where(text => text.starts_with(name)) else panic("it has the line")
+    runs = settings.map(setting => drawn.outcomes(name == "Declustered", setting, advice.buffer))
+    is_any_safe = runs.any(outcomes => is_safe_in(outcomes, margin))
+    is_unread = runs.all(outcomes => outcomes.any(outcome => outcome.playout.reads == 0))
+    expect line.contains("use --batch") == is_any_safe
+    expect line.contains("every setting has a trial that reads no audio") == is_unread
+    expect line.contains("no setting is safe") == not (is_any_safe or is_unread)
+  }
 }
