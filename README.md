@@ -176,8 +176,8 @@ and are only tested:
 - The advised setting is safe at the advised buffer: every trial there read some audio, and none of
   it was late. No safe setting has a shorter longest rebuild, or wins a tie with it.
 - A plan says that no setting is safe only if that's so at the buffer that it names. It says that
-  "the rebuild ends before any audio is read" only if every setting has a trial that read none.
-  Other trials may still have late reads, which the table shows.
+  every setting has a trial that reads no audio only if that's so. Other trials may still have late
+  reads, which the table shows.
 - The table is for the buffer as given, and the advice for that buffer doubled at most four times.
   That it's doubled just as far as is needed and allowed is only tested.
 

@@ -950,7 +950,7 @@ test "a plan says when every setting is unread, and tries no buffer past 24 hour
     Batch  Rate      rebuild  late   slack       rebuild  late     slack
        30     2        202ms     0  unread       15.060s     0  9h59m59s
 
-    Declustered: the rebuild ends before any audio is read.
+    Declustered: no advice, since every setting has a trial that reads no audio.
 
     Conventional: no setting is safe, with buffers up to 72000000ms.
 

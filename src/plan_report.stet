@@ -43,7 +43,7 @@ fn advice_text(advice: Advice, trials: Trials, disks: DiskCount) -> Text {
   buffer = exact_milliseconds(advice.buffer)
   match advice.choice {
     :may_overload => "no advice, since the streams may overload even healthy disks"
-    :all_unread => "the rebuild ends before any audio is read"
+    :all_unread => "no advice, since every setting has a trial that reads no audio"
     :none_safe => "no setting is safe, with buffers up to {buffer}"
     :best(best) => {
       is_doubled = advice.buffer > trials.base.station.buffer
