@@ -119,6 +119,9 @@ stripes add to that. If all of them are lost at width 2, it needs 11 GB, or abou
 with `--all`. Nothing checks that the machine has that much, so a smaller one may still run out. A
 run also takes time for each audio read, so a huge number of streams or pauses is slow.
 
+Each late read that `--all` lists needs about 140 bytes more. `simulate 36 6 --stripes 20000
+--streams 20000` takes 14 MB, but nearly 700 MB to list its 4.9 million late reads.
+
 ## What's proved
 The proofs are about the figures that a simulation or a plan works out. Most are claims on
 `compare`, in src/simulation.stet, or on `make`, in src/plan.stet. These gaps apply to all of them,
