@@ -1,10 +1,7 @@
 # Notes
 
 ## Open questions about the spec
-- Should a capacity that isn't a whole number of the design's repeats be rounded down, or refused?
-  The ticket's DISKS times N over WIDTH stripes would then end partway through a repeat, and break
-  rule 2, and rounding up would break rule 11. For now it's rounded down, so `13 4 --capacity 403`
-  has 1,300 stripes and not 1,309, and the report says that the fullest disk holds 400.
+None.
 
 ## Rules that must always hold
 1. No stripe puts two of its pieces on one disk.
@@ -61,6 +58,7 @@
   begins when the next piece or batch would have.
 - An interruption destroys what was written to the spare since the last checkpoint. Until one comes,
   those pieces count as rebuilt.
+- Reads that an interruption wastes count as extra load, and not as pieces rebuilt again.
 - The second disk serves the reads that it was asked for before it failed, and its spare waits
   behind them. That saves no stripe.
 - A second failure takes a checkpoint at once. If it comes during the first rebuild, the second disk
@@ -73,6 +71,7 @@
   second failure starts when its own first rebuild ends, so the two may skip different times.
 - A late read is listed at the time when it was needed, counted from the first failure. That
   includes the skipped time only if the read was asked for after the skip.
+- Late reads are listed in the order that they were asked for.
 - "Late with no failure" plays for as long as that layout did, with the played wait and without the
   skipped time.
 - A piece counts as rebuilt, and its write is asked for, once all of its reads have arrived and the
