@@ -435,6 +435,7 @@ pub fn Array.fail_disk(edit self, disk: Int) {
   claim @layout == old @layout
   claim if (old self).is_whole_except(disk) { @is_whole_except(disk) }
   claim @lacks_just_one_more(disk, old self)
+  claim @filled(disk) == 0
 
   spec before = @disks
 

@@ -101,6 +101,12 @@ pub spec fn meets_each_failure(repairs: [Repair], scenario: Scenario) -> Bool {
     }
 }
 
+// What's left of the wait between the first rebuild and the second failure, after the played part.
+pub spec fn unplayed_wait(first: Repair, scenario: Scenario) -> Duration {
+  second = scenario.second_failure else return 0s
+  second.at - min(second.at, first.took + scenario.max_played_wait)
+}
+
 // How full the disks are doesn't depend on which one fails, so it's the same in a plan's every
 // trial.
 pub spec fn are_filled_by(
@@ -160,6 +166,10 @@ pub fn compare(design: Design, scenario: Scenario) -> Comparison {
     }
   }
 
+  claim every outcome in [result.declustered, result.conventional] {
+    outcome.skipped == unplayed_wait(outcome.repairs[0], scenario)
+  }
+
   // Both layouts face the same playout, on the same disks, with the same failures and throttle.
   claim before Playout.new(station, blocks, _) {
     station == scenario.station and blocks == repeats * design.blocks.size * (design.width - 1)
@@ -189,6 +199,7 @@ fn simulate_layout(take layout: Layout, scenario: Scenario, library_blocks: Int)
   }
 
   claim meets_each_failure(result.repairs, scenario)
+  claim result.skipped == unplayed_wait(result.repairs[0], scenario)
   claim if scenario.second_failure is some(second) and second.at > result.repairs[0].took {
     result.lost_stripes.is_empty()
   }
@@ -422,7 +433,9 @@ fn World.run(edit self, scenario: Scenario) -> List<Repair> {
       and @playout.tally.missing == old @playout.tally.missing
   }
 
+  claim before Rebuild.new(_, policy, _) { policy == scenario.policy }
   claim meets_each_failure(result, scenario)
+  claim @playout.skipped == unplayed_wait(result[0], scenario)
   claim if scenario.second_failure is some(second) {
     (@rebuilt_in_time is none) == (second.at > result[0].took)
   }
@@ -457,7 +470,12 @@ fn World.run(edit self, scenario: Scenario) -> List<Repair> {
 fn World.fail_second_disk(edit self, first: Int, second: Int) {
   // At most one of the pieces that count as rebuilt is still to be written.
   proved require @drives.has_written(first, @array.filled(first) - 1, @now)
-  claim @array.layout == old @array.layout and @coming_failure is none
+  claim @array.layout == old @array.layout
+  claim identical(self, World { ..old self, array: @array, coming_failure: none })
+  claim if 0 <= first < @array.layout.disks and first != second and (old @array).is_rebuilt(first) {
+    @array.is_rebuilt(first)
+  }
+
   claim if 0 <= first < @array.layout.disks and (old @array).is_whole_except(first) {
     @array.has_suffered(DoubleFailure { first, rebuilt: (old @array).filled(first), second })
   } by {
@@ -473,6 +491,7 @@ fn World.repair(edit self, failure: Failure, policy: Policy) -> Repair {
     @array.is_whole_except(failure.disk) and @array.filled(failure.disk) == 0
   }
 
+  claim 0 <= failure.disk < @array.layout.disks
   claim @array.layout == old @array.layout and @array.is_rebuilt(failure.disk)
   claim if old @coming_failure is none and (old @array).is_whole_except(failure.disk) {
     @coming_failure is none
@@ -482,6 +501,8 @@ fn World.repair(edit self, failure: Failure, policy: Policy) -> Repair {
 
   claim @has_only_rebuilt(failure.disk, old self)
   claim @playout.skipped == old @playout.skipped
+  claim before Rebuild.new(_, used, _) { used == policy }
+  claim result.disk == failure.disk and result.failed_at == failure.at
   claim result.took == @now + @playout.skipped - failure.at
   claim if old @coming_failure is some(second) { (@coming_failure is none) == (second.at <= @now) }
   claim if @coming_failure is not none {
@@ -552,6 +573,7 @@ spec fn World.has_only_rebuilt(self, disk: Int, start: World) -> Bool {
 fn World.advance_to(edit self, time: Duration) {
   claim identical(self, World { ..old self, playout: @playout, drives: @drives, now: time })
   claim @playout.skipped == old @playout.skipped
+  claim identical(@drives.written_at, old @drives.written_at)
   claim if @array.lacks_one_disk_at_most() { @playout.tally.missing == old @playout.tally.missing }
 
   @playout.run_until(time, @array, edit @drives)
