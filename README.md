@@ -157,7 +157,12 @@ and are only tested:
 - If a second disk fails, the lost stripes are exactly those with one piece on it, and another on
   the part of the first disk that wasn't rebuilt yet. Those pieces end up wiped, every other is on
   its disk as it was written, and the count of blocks that read back is exact.
+- When a second disk fails, at most one of the pieces that count as rebuilt is still to be written.
+  It's only tested that a piece also waits for its reads and for any checkpoint, and that it's
+  written afresh after an interruption has destroyed it.
 - A second failure after the first rebuild has ended loses no stripe.
+- Each layout's skipped time is exactly the part of its wait that's past the limit on playing. That
+  the limit is an hour, and that the report shows the time, is only tested.
 - Both layouts get the same station, seed, audio library, disk timing and rebuild options. Both
   record the disks and times of failure that were asked for. The second disk may be one that the
   conventional groups leave idle.
@@ -178,6 +183,9 @@ and are only tested:
   options.
 - The advised setting is safe at the advised buffer: every trial there read some audio, and none of
   it was late. No safe setting has a shorter longest rebuild, or wins a tie with it.
+- A plan never advises a setting, or a longer buffer, for a layout that may be overloaded, and it
+  says that of just the layouts that meet the rule. That the disks left out of the rule are the ones
+  that hold no stripe is only tested. Nothing shows that a station below the limit keeps up.
 - A plan says that no setting is safe only if that's so at the buffer that it names. It says that
   every setting has a trial that reads no audio only if that's so. Other trials may still have late
   reads, which the table shows.
