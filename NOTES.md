@@ -21,7 +21,8 @@ None.
 11. No disk in the declustered layout holds more pieces than `--capacity`.
 12. The line on capacity gives the true counts for the layouts that were simulated.
 13. A plan's advice can be replayed in `simulate` with the same `--capacity`.
-14. When a second disk fails, at most one of the pieces that count as rebuilt is still to be written.
+14. When a second disk fails, at most one of the pieces that count as rebuilt is still to be
+    written.
 15. A plan never advises a setting for a layout that may be overloaded.
 16. A report that skipped time says how much, for each layout.
 
