@@ -1357,3 +1357,161 @@ test "a plan's advice and its line on capacity are replayed by simulate" with sc
     }
   })
 }
+
+test "a design's blocks are listed only if they're asked for" with scenarios {
+  arguments = "design 13 4"
+  stdout = """
+    Design for 13 disks and width 4: a projective plane.
+    It has 13 blocks. Each disk is in 4, and each pair of disks in 1.
+
+    """
+  with_tool(() => { expect run_command(arguments) == CommandResult { stdout } })
+}
+
+test "a complement lists the disks that the narrower design leaves out" with scenarios {
+  arguments = "design 7 4 --blocks"
+  stdout = """
+    Design for 7 disks and width 4: the complement of a projective plane.
+    It has 7 blocks. Each disk is in 4, and each pair of disks in 2.
+    2 4 5 6
+    0 3 5 6
+    0 1 4 6
+    0 1 2 5
+    1 2 3 6
+    0 2 3 4
+    1 3 4 5
+
+    """
+  with_tool(() => { expect run_command(arguments) == CommandResult { stdout } })
+}
+
+test "a second failure can miss the groups altogether" with scenarios {
+  arguments = "simulate 7 3 --stripes 70 --fail 6 --second 5 --after 0s"
+  stdout = """
+    Design for 7 disks and width 3: a projective plane.
+    It has 7 blocks. Each disk is in 3, and each pair of disks in 1.
+    Declustered: each pair of disks shares 10 stripes.
+    Conventional: 2 groups of 3 disks, and 1 left idle.
+    Disk 6 fails, and disk 5 fails 0s later, with 32 streams playing. A rebuild meets 3 interruptions.
+
+                                 declustered  conventional
+    Stripes                               70            70
+    Time to rebuild disk 6             1m30s         1m30s
+    Disk 5 fails during that             yes           yes
+    Time to rebuild disk 5             3m00s          idle
+    Pieces rebuilt again                  56            51
+    Survivors with extra load         4 of 5        2 of 5
+    Busiest one's extra time            1.2%          2.2%
+    Audio reads                          963           482
+    Late audio reads                       0             0
+    Late with no failure                   0             0
+    Reads of lost audio                   93             0
+    Stripes lost                          10             0
+    Blocks lost                           14             0
+    Blocks read back as written          126           140
+
+              declustered              conventional
+    Survivor  extra reads  extra time   extra reads  extra time
+           0          152        1.2%             0        0.0%
+           1            0        0.0%             0        0.0%
+           2          141        1.1%             0        0.0%
+           3          143        1.1%           223        2.2%
+           4          154        1.2%           223        2.2%
+
+    Declustered: 10 stripes are lost.
+      Stripe 0 is lost.
+      Stripe 7 is lost.
+      Stripe 14 is lost.
+      Stripe 21 is lost.
+      Stripe 28 is lost.
+      --all lists 5 more.
+
+    Conventional: the music keeps playing.
+
+    """
+  with_tool(() => { expect run_command(arguments) == CommandResult { stdout } })
+}
+
+test "a report says when the rebuild ends before any audio is read" with scenarios {
+  arguments = "simulate 7 3 --stripes 7 --interruptions 0 --streams 1 --block-time 24h"
+  stdout = """
+    Design for 7 disks and width 3: a projective plane.
+    It has 7 blocks. Each disk is in 3, and each pair of disks in 1.
+    Declustered: each pair of disks shares 1 stripe.
+    Conventional: 2 groups of 3 disks, and 1 left idle.
+    Disk 0 fails, with 1 stream playing. A rebuild meets 0 interruptions.
+
+                                 declustered  conventional
+    Stripes                                7             8
+    Time to rebuild disk 0              40ms          38ms
+    Pieces rebuilt again                   0             0
+    Survivors with extra load         6 of 6        2 of 6
+    Busiest one's extra time           35.0%         63.2%
+    Audio reads                            0             0
+    Late audio reads                       0             0
+    Late with no failure                   0             0
+    Reads of lost audio                    0             0
+    Stripes lost                           0             0
+    Blocks lost                            0             0
+    Blocks read back as written           14            16
+
+              declustered              conventional
+    Survivor  extra reads  extra time   extra reads  extra time
+           1            1       35.0%             4       63.2%
+           2            1       35.0%             4       63.2%
+           3            1       35.0%             0        0.0%
+           4            1       35.0%             0        0.0%
+           5            1       35.0%             0        0.0%
+           6            1       35.0%          idle           -
+
+    Declustered: the rebuild ends before any audio is read.
+
+    Conventional: the rebuild ends before any audio is read.
+
+    """
+  with_tool(() => { expect run_command(arguments) == CommandResult { stdout } })
+}
+
+test "overloaded groups get no advice, even if their table shows no late read" with scenarios {
+  arguments = "plan 8 3 --stripes 56 --streams 48 --block-time 112ms --buffer 20s --pause 1s "
+    + "--batches 8 --rates 200"
+  stdout = """
+    Design for 8 disks and width 3: every set of disks.
+    It has 56 blocks. Each disk is in 21, and each pair of disks in 6.
+    Each setting meets 8 trials, failing 8 of the 8 disks.
+
+                 declustered                 conventional
+    Batch  Rate      rebuild  late    slack       rebuild  late    slack
+        8   200       6.062s     0  18.618s        8.696s     0  15.149s
+
+    Declustered: use --batch 8 --rate 200 --buffer 20000ms.
+      The rebuild takes up to 6.062s. The least slack is 18.618s, with --fail 5 --seed 6.
+
+    Conventional: no advice, since the streams may overload even healthy disks.
+
+    """
+  with_tool(() => { expect run_command(arguments) == CommandResult { stdout } })
+}
+
+test "of several mistakes, the one that's checked first is named" with scenarios {
+  // There's no design for 36 disks and width 18, or for 5 and 5.
+  late_seed = "--seed {Int.max_value()}"
+  cases: List<(Text, Int, Text)> = [
+    ("simulate 36 18 --second 1 --capacity 0", 2, "--second and --after go together"),
+    ("simulate 36 18 --fail 36 --capacity 0", 2, "13888888"),
+    ("simulate 36 18 --fail 36 --capacity 1", 2, "--fail is past"),
+    ("simulate 36 18 --fail 36 --second 37 --after 0s", 2, "--fail is past"),
+    ("simulate 36 18 --second 36 --after 0s --stripes 27777778", 2, "--second is past"),
+    ("plan 36 18 {late_seed} --capacity 0", 2, "13888888"),
+    ("plan 36 18 {late_seed} --stripes 27777778", 2, "--stripes must be"),
+    ("plan 36 18 {late_seed} --capacity 1", 2, "--seed must be"),
+    ("plan 5 5 --capacity 1", 1, "Nearby"),
+  ]
+  with_tool(() => {
+    for (arguments, exit_code, message) in cases {
+      result = run_command(arguments)
+      expect result.exit_code == exit_code and result.stdout == ""
+      expect result.stderr.contains(message)
+    }
+  })
+}
