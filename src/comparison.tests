@@ -1,23 +1,19 @@
-import ./catalog
-import ./drives { Delay, Timing }
+import ./drives { Delay }
 import ./playout { LateRead, Station, Tally }
 import ./rebuild { Policy }
-import ./samples { FewStripes, Sample, disks_of }
+import ./samples { FewStripes, Sample, base, design_for, disks_with_stripes }
 import ./simulation { Failure }
 
-const base = Scenario {
+const one_stream = Scenario {
+  ..base,
   stripes: 7,
-  timing: Timing { seek: 8ms, transfer: 6ms },
   station: Station { streams: 1, block_time: 1s, buffer: 250ms, seed: 1 },
   policy: Policy { batch: 1, rate: 100, checkpoint_every: 1, interruptions: 0, pause: 0s },
-  failed_disk: 0,
-  max_listed: 0,
 }
 
 // A real outcome, but with these reads and losses in place of its own.
 fn outcome_with(playout: Tally, lost_stripes: [Int] = []) -> Outcome {
-  found = catalog.find(7, 3) else panic("it has a design")
-  Outcome { ..simulation.compare(found.design, base).declustered, playout, lost_stripes }
+  Outcome { ..simulation.compare(design_for(7, 3), one_stream).declustered, playout, lost_stripes }
 }
 
 test "the music keeps playing only if some audio was read, and none was late or lost" {
@@ -59,17 +55,23 @@ type Drawn { sample: Sample, stripes: FewStripes, first: u8, second: (u8, u8)? }
 
 // Returns the results, and each line of their report as a list of words.
 fn Drawn.simulate(self, max_played_wait: Delay = 1h) -> (Comparison, List<List<Text>>) {
-  disks = @sample.disks
-  found = catalog.find(disks, @sample.width) else panic("every sample has a design")
-  failed_disk = Int(@first) % disks
+  design = @sample.design()
+  failed_disk = Int(@first) % @sample.disks
   second_failure = @second.map(((further, wait)) => Failure {
-    disk: (failed_disk + 1 + Int(further) % (disks - 1)) % disks,
+    disk: @sample.other_disk(failed_disk, further),
     at: Int(wait) * 2ms,
   })
 
-  scenario = Scenario { ..base, stripes: @stripes, failed_disk, second_failure, max_played_wait }
-  both = simulation.compare(found.design, scenario)
-  text = report(found.design, scenario, both)
+  scenario = Scenario {
+    ..one_stream,
+    stripes: @stripes,
+    failed_disk,
+    second_failure,
+    max_played_wait,
+  }
+
+  both = simulation.compare(design, scenario)
+  text = report(design, scenario, both)
   (both, text.lines().map(line => line.words().map(word => "{word}")))
 }
 
@@ -99,9 +101,7 @@ test "the report accounts for every extra read, whichever disk made it" (drawn: 
 test "the report calls a disk idle exactly when no stripe uses it" (drawn: Drawn) {
   (both, lines) = drawn.simulate()
   for column, outcome in [both.declustered, both.conventional] {
-    var used = Set<Int>()
-    for stripe in 0..outcome.layout.stripes() { used.extend(disks_of(outcome.layout, stripe)) }
-
+    used = disks_with_stripes(outcome.layout)
     for disk in 0..outcome.layout.disks {
       cell = if outcome.repairs.any(repair => repair.disk == disk) {
         row_of(lines, "Time to rebuild disk {disk} ")[column]

@@ -1,5 +1,4 @@
-import ./catalog
-import ./samples { FewStripes, Sample, disks_of }
+import ./samples { FewStripes, Sample, design_for, disks_of }
 
 test "no stripe has two pieces on one disk" (sample: Sample, stripes: FewStripes) {
   layout = sample.layout(stripes)
@@ -83,7 +82,7 @@ test "the fullest disk is found when some are idle" {
 
 test "a capacity gets as many whole repeats as fit" {
   (disks, width) = each((3, 2), (5, 4), (6, 3), (7, 3), (7, 4), (9, 3), (10, 4), (13, 4))
-  design = (catalog.find(disks, width) else panic("it has a design")).design
+  design = design_for(disks, width)
   for capacity in 1..=40 {
     stripes = stripes_that_fit(design, capacity)
     one_more = Layout.declustered(design, (stripes else 0) + 1)

@@ -1,19 +1,11 @@
-import ./catalog
 import ./drives { Timing }
 import ./plan_report
-import ./playout { Tally }
 import ./rebuild { Policy }
-import ./samples { Sample, disks_of }
-import ./simulation { Outcome, Rehearsal }
+import ./samples { OneTo6, Sample, base, disks_with_stripes, rehearsal_with, simulate_trials }
+import ./simulation { Outcome }
 
 fn row(batch: Int, rate: Int, took: Duration, least_slack: Duration?) -> Summary {
-  tally = Tally {
-    reads: Int(least_slack is not none),
-    late: Int((least_slack else 0s) < 0s),
-    least_slack,
-  }
-
-  Summary(Setting { batch, rate }, Rehearsal(took, tally))
+  Summary(Setting { batch, rate }, rehearsal_with(took, least_slack))
 }
 
 test "the quickest safe setting is chosen, and ties go to slack, then batch, then rate" {
@@ -39,35 +31,20 @@ test "an unread setting isn't safe even with no margin, but a read that's just i
   expect choose([unread, just_in_time], 0s) is :best(best) and best.setting == just_in_time.setting
 }
 
-const base = Scenario {
-  stripes: 14,
-  timing: Timing { seek: 8ms, transfer: 6ms },
-  station: Station { streams: 3, block_time: 300ms, buffer: 30ms, seed: 1 },
-  policy: Policy { batch: 48, rate: 100, checkpoint_every: 5, interruptions: 0, pause: 0s },
-  failed_disk: 0,
-  max_listed: 0,
-}
-
-fn design_of(sample: Sample) -> Design {
-  catalog.find(sample.disks, sample.width)?.design else panic("every sample has a design")
-}
-
 test "the buffer is doubled four times at most, and never past 24 hours" {
   (given, longest) =
     each((0s, 0s), (1us, 16us), (90m, 24h), (12h, 24h), (6h + 1us, 12h + 2us), (24h, 24h))
   slow = Setting { batch: 1, rate: 1 }
-  plan = make(design_of(:fano), with_buffer(Trials { base, count: 1 }, given), [slow], 24h)
+  plan = make(Sample.fano.design(), with_buffer(Trials { base, count: 1 }, given), [slow], 24h)
   expect plan.declustered == Advice { buffer: longest, choice: :none_safe }
   expect plan.conventional == plan.declustered
 }
 
-type Few = Int where 1 <= it <= 6
-
 data Drawn {
   sample: Sample,
-  count: Few,
-  batches: (Few, Few),
-  rates: (Few, Few),
+  count: OneTo6,
+  batches: (OneTo6, OneTo6),
+  rates: (OneTo6, OneTo6),
   buffer: u8,
   margin: u8,
   seed: u8,
@@ -75,17 +52,9 @@ data Drawn {
 
 // What `simulate` finds in each trial.
 fn Drawn.outcomes(self, is_declustered: Bool, setting: Setting, buffer: Delay) -> List<Outcome> {
-  design = design_of(@sample)
-  List.filled_by(@count, number => {
-    both = simulation.compare(design, Scenario {
-      ..base,
-      station: Station { ..base.station, buffer, seed: Int(@seed) + number },
-      policy: Policy { ..base.policy, batch: setting.batch, rate: setting.rate },
-      failed_disk: number % design.disks,
-    })
-
-    if is_declustered { both.declustered } else { both.conventional }
-  })
+  first = Scenario { ..base, station: Station { ..base.station, buffer, seed: @seed } }
+  simulate_trials(@sample.design(), first, setting, @count)
+    .map(both => if is_declustered { both.declustered } else { both.conventional })
 }
 
 fn is_safe_in(outcomes: [Outcome], margin: Duration) -> Bool {
@@ -105,7 +74,7 @@ test "full simulations bear out the advice, and find nothing quicker and no shor
   margin = Int(drawn.margin) * 1ms
   station = Station { ..base.station, buffer: given, seed: drawn.seed }
   plan = make(
-    design_of(drawn.sample),
+    drawn.sample.design(),
     Trials { base: Scenario { ..base, station }, count: drawn.count },
     settings,
     margin,
@@ -139,23 +108,22 @@ test "full simulations bear out the advice, and find nothing quicker and no shor
 // The buffer outlasts these rebuilds, so their tables show no sign of an overload.
 test "a layout gets advice just when the disks that hold its stripes can carry the streams" (
   sample: Sample,
-  seek: Few,
-  transfer: Few,
-  reads_per_block_time: Few,
-  streams: (Few, Few),
+  seek: OneTo6,
+  transfer: OneTo6,
+  reads_per_block_time: OneTo6,
+  streams: (OneTo6, OneTo6),
 ) {
   timing = Timing { seek: (seek - 1) * 1ms, transfer: transfer * 1ms }
   block_time = (timing.seek + timing.transfer) * reads_per_block_time
   station = Station { streams: streams.0 * streams.1, block_time, buffer: 1h, seed: 1 }
   policy = Policy { ..base.policy, interruptions: 1, pause: block_time }
   scenario = Scenario { ..base, timing, station, policy }
-  design = design_of(sample)
+  design = sample.design()
   plan = make(design, Trials { base: scenario, count: 2 }, [Setting { batch: 8, rate: 900 }], 0s)
 
   (declustered, conventional) = simulation.layouts(design, scenario)
   for (layout, advice) in [(declustered, plan.declustered), (conventional, plan.conventional)] {
-    var used = Set<Int>()
-    for stripe in 0..layout.stripes() { used.extend(disks_of(layout, stripe)) }
+    used = disks_with_stripes(layout)
     expect (advice.choice is :best(_)) == (station.streams < reads_per_block_time * used.size)
   }
 }
@@ -172,7 +140,7 @@ test "a layout may be overloaded from exactly its limit, and then its buffer isn
   )
   scenario = Scenario { ..base, station: Station { ..base.station, streams: 42, block_time } }
   plan = make(
-    design_of(:fano),
+    Sample.fano.design(),
     Trials { base: scenario, count: 1 },
     [Setting { batch: 8, rate: 900 }],
     1h,
@@ -185,7 +153,7 @@ test "what a plan says of a layout is true of its full simulations" (drawn: Draw
   margin = Int(drawn.margin) * 2ms
   station = Station { ..base.station, seed: drawn.seed }
   to_run = Trials { base: Scenario { ..base, station }, count: drawn.count }
-  plan = make(design_of(drawn.sample), to_run, settings, margin)
+  plan = make(drawn.sample.design(), to_run, settings, margin)
   report = plan_report.report(drawn.sample.disks, to_run, plan)
   for (name, advice) in [("Declustered", plan.declustered), ("Conventional", plan.conventional)] {
     line = report.lines().first_where(text => text.starts_with(name)) else panic("it has the line")

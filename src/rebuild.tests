@@ -1,7 +1,7 @@
 import ./audio
 import ./drives { Timing }
 import ./layout { Layout }
-import ./samples { FewStripes, Sample }
+import ./samples { FewStripes, OneTo40, Sample }
 
 const unthrottled = Policy {
   batch: 4,
@@ -44,13 +44,11 @@ test "an interruption costs its pause, and the pieces since the checkpoint" {
   expect 1s < run_on_twelve_pieces(policy).due < 1100ms
 }
 
-type Few = Int where 1 <= it <= 40
-
 test "a rebuild meets every interruption, and still restores every block" (
   sample: Sample,
   stripes: FewStripes,
-  batch: Few,
-  checkpoint_every: Few,
+  batch: OneTo40,
+  checkpoint_every: OneTo40,
   interruptions: u8,
   rate: Positive,
   pause: Delay,
@@ -68,8 +66,8 @@ test "a rebuild meets every interruption, and still restores every block" (
 test "a rebuild is never more than one batch ahead of its rate" (
   sample: Sample,
   stripes: FewStripes,
-  batch: Few,
-  rate: Few,
+  batch: OneTo40,
+  rate: OneTo40,
   interruptions: u8,
 ) {
   var array = Array(sample.layout(stripes))
@@ -87,10 +85,10 @@ fn pieces_held(array: Array, disk: Int) -> Int {
 test "the pieces that are rebuilt again are those that the spare held, and then didn't" (
   sample: Sample,
   stripes: FewStripes,
-  batch: Few,
-  checkpoint_every: Few,
-  interruptions: Few,
-  second_failure: (u8, Few)?,
+  batch: OneTo40,
+  checkpoint_every: OneTo40,
+  interruptions: OneTo40,
+  second_failure: (u8, OneTo40)?,
 ) {
   var array = Array(sample.layout(stripes))
   var drives = Drives(sample.disks, Timing { seek: 5ms, transfer: 1ms })
@@ -105,7 +103,7 @@ test "the pieces that are rebuilt again are those that the spare held, and then 
 
     steps += 1
     if second_failure is some((other, after_steps)) and after_steps == steps {
-      array.fail_disk(1 + Int(other) % (sample.disks - 1))
+      array.fail_disk(sample.other_disk(0, other))
     }
   }
 }

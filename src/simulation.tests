@@ -1,54 +1,46 @@
-import ./catalog
 import ./plain { Figures }
-import ./samples { FewStripes, Sample, disks_of }
+import ./samples { FewStripes, OneTo20, Sample, Tiny, base, design_for, disks_of }
 
-const base = Scenario {
+const medium = Scenario {
+  ..base,
   stripes: 700,
-  timing: Timing { seek: 8ms, transfer: 6ms },
   station: Station { streams: 8, block_time: 1s, buffer: 250ms, seed: 1 },
   policy: Policy { batch: 64, rate: 100, checkpoint_every: 50, interruptions: 0, pause: 1s },
-  failed_disk: 0,
   max_listed: 1_000_000,
 }
 
 const quiet_station = Station { streams: 1, block_time: 24h, buffer: 1s, seed: 1 }
 
-fn design_for(disks: Int, width: Int) -> Design {
-  catalog.find(disks, width)?.design else panic("it has a design")
-}
-
 test "the survivors share a rebuild evenly, where a group's few bear all of it" {
-  both = compare(design_for(7, 3), Scenario { ..base, station: quiet_station, failed_disk: 6 })
+  both = compare(design_for(7, 3), Scenario { ..medium, station: quiet_station, failed_disk: 6 })
   expect both.declustered.playout.reads == 0
   expect both.declustered.extra_loads.map(load => load.reads) == [100, 100, 100, 100, 100, 100, 0]
   expect both.conventional.extra_loads.map(load => load.reads) == [0, 0, 0, 350, 350, 0, 0]
 }
 
 test "declustering keeps the music playing through batches that stall a group" {
-  both = compare(design_for(25, 4), Scenario { ..base, stripes: 20_000 })
+  both = compare(design_for(25, 4), Scenario { ..medium, stripes: 20_000 })
   expect both.declustered.playout.late == 0
   expect both.conventional.playout.late > 0 and both.conventional.late_without_failure == 0
   expect both.conventional.playout.first_late.size == both.conventional.playout.late
 }
 
 test "small batches keep a group's music playing too" {
-  scenario = Scenario { ..base, stripes: 20_000, policy: Policy { ..base.policy, batch: 8 } }
+  scenario = Scenario { ..medium, stripes: 20_000, policy: Policy { ..medium.policy, batch: 8 } }
   expect compare(design_for(25, 4), scenario).conventional.playout.late == 0
 }
-
-type Few = Int where 1 <= it <= 20
 
 test "a single failure loses nothing, however often it's interrupted" (
   sample: Sample,
   stripes: FewStripes,
-  batch: Few,
-  checkpoint_every: Few,
+  batch: OneTo20,
+  checkpoint_every: OneTo20,
   interruptions: u8,
   disk: u8,
 ) {
-  policy = Policy { ..base.policy, batch, checkpoint_every, interruptions }
-  scenario = Scenario { ..base, stripes, policy, failed_disk: Int(disk) % sample.disks }
-  both = compare(design_for(sample.disks, sample.width), scenario)
+  policy = Policy { ..medium.policy, batch, checkpoint_every, interruptions }
+  scenario = Scenario { ..medium, stripes, policy, failed_disk: Int(disk) % sample.disks }
+  both = compare(sample.design(), scenario)
   for outcome in [both.declustered, both.conventional] {
     expect outcome.lost_stripes.is_empty() and outcome.playout.missing == 0
     expect outcome.intact_blocks == outcome.layout.stripes() * (sample.width - 1)
@@ -59,15 +51,15 @@ test "a single failure loses nothing, however often it's interrupted" (
 test "a second failure loses the shared stripes that the rebuild hadn't reached" (
   sample: Sample,
   stripes: FewStripes,
-  seconds: Few,
+  seconds: OneTo20,
   other: u8,
 ) {
   layout = sample.layout(stripes)
-  second = 1 + Int(other) % (sample.disks - 1)
+  second = sample.other_disk(0, other)
   scenario = Scenario {
-    ..base,
+    ..medium,
     station: quiet_station,
-    policy: Policy { ..base.policy, batch: 1, rate: 1 },
+    policy: Policy { ..medium.policy, batch: 1, rate: 1 },
     second_failure: Failure { disk: second, at: seconds * 1s + 500ms },
   }
 
@@ -87,15 +79,15 @@ test "a second failure loses the shared stripes that the rebuild hadn't reached"
 test "a second failure finds at most one piece more rebuilt than the spare had time to write" (
   sample: Sample,
   stripes: FewStripes,
-  timing: (Few, Few),
-  policy: (Few, Tiny, Tiny),
+  timing: (OneTo20, OneTo20),
+  policy: (OneTo20, Tiny, Tiny),
   millis: u8,
 ) {
   (seek, transfer) = (timing.0 * 1ms, timing.1 * 1ms)
   (batch, checkpoint_every, interruptions) = (policy.0 * 3, policy.1 + 1, policy.2)
   at = Int(millis) * 1ms
-  both = compare(design_for(sample.disks, sample.width), Scenario {
-    ..base,
+  both = compare(sample.design(), Scenario {
+    ..medium,
     stripes,
     timing: Timing { seek, transfer },
     policy: Policy { batch, rate: 1_000, checkpoint_every, interruptions, pause: 1ms },
@@ -110,15 +102,15 @@ test "a second failure finds at most one piece more rebuilt than the spare had t
 
 test "a second failure during a pause also loses what the interruption threw away" {
   // Ten pieces are rebuilt and the first eight are checkpointed, before an hour's pause.
-  policy = Policy { ..base.policy, checkpoint_every: 4, interruptions: 1, pause: 1h }
-  scenario = Scenario { ..base, policy, second_failure: Failure { disk: 1, at: 30m } }
+  policy = Policy { ..medium.policy, checkpoint_every: 4, interruptions: 1, pause: 1h }
+  scenario = Scenario { ..medium, policy, second_failure: Failure { disk: 1, at: 30m } }
   outcome = simulate_layout(Layout.conventional(3, 3, 20, 0), scenario, 40)
   expect outcome.lost_stripes == List.filled_by(12, i => 8 + i)
   expect outcome.playout.missing > 0
 }
 
 test "a second failure after the rebuild loses nothing, and the wait is in neither rebuild's time" {
-  scenario = Scenario { ..base, second_failure: Failure { disk: 1, at: 1000h } }
+  scenario = Scenario { ..medium, second_failure: Failure { disk: 1, at: 1000h } }
   outcome = compare(design_for(7, 3), scenario).declustered
   expect outcome.lost_stripes.is_empty() and outcome.repairs.size == 2
   expect outcome.repairs.all(repair => 2s < repair.took < 4s)
@@ -128,10 +120,10 @@ test "a second failure after the rebuild loses nothing, and the wait is in neith
 // Each rebuild pauses for a few blocks, and is over in six minutes. The second failure comes later.
 fn far_apart(minutes: u8, buffer: Delay) -> Scenario {
   Scenario {
-    ..base,
+    ..medium,
     stripes: 12,
     station: Station { streams: 1, block_time: 1m, buffer, seed: 1 },
-    policy: Policy { ..base.policy, interruptions: 1, pause: 5m },
+    policy: Policy { ..medium.policy, interruptions: 1, pause: 5m },
     second_failure: Failure { disk: 1, at: 6m + Int(minutes) * 1m },
   }
 }
@@ -140,7 +132,7 @@ test "a stream plays through both rebuilds, and up to an hour between them" (
   sample: Sample,
   minutes: u8,
 ) {
-  both = compare(design_for(sample.disks, sample.width), far_apart(minutes, buffer: 10s))
+  both = compare(sample.design(), far_apart(minutes, buffer: 10s))
   for outcome in [both.declustered, both.conventional] {
     wait = 6m + Int(minutes) * 1m - outcome.repairs[0].took
     played = outcome.repairs[0].took + min(wait, 1h) + outcome.repairs[1].took
@@ -151,7 +143,7 @@ test "a stream plays through both rebuilds, and up to an hour between them" (
 
 test "a late read is listed at a time when the station was playing" (sample: Sample, minutes: u8) {
   // With no buffer, every read is late, and is needed just as it's asked for.
-  both = compare(design_for(sample.disks, sample.width), far_apart(minutes, buffer: 0s))
+  both = compare(sample.design(), far_apart(minutes, buffer: 0s))
   failed_at = 6m + Int(minutes) * 1m
   for outcome in [both.declustered, both.conventional] {
     times = outcome.playout.first_late.map(read => read.needed_at)
@@ -188,19 +180,17 @@ fn compare_with_plain(design: Design, scenario: Scenario) -> Comparison {
   both
 }
 
-type Tiny = Int where 0 <= it <= 5
-
 // Times are a few microseconds, so that many things happen at the same instant.
 test "every figure is that of a plain version" (
   sample: Sample,
   stripes: FewStripes,
   timing: (Tiny, Tiny),
-  station: (Tiny, Few, Few, Int),
-  policy: (Tiny, Few, Tiny, Tiny, Few),
+  station: (Tiny, OneTo20, OneTo20, Int),
+  policy: (Tiny, OneTo20, Tiny, Tiny, OneTo20),
   first: u8,
   second: (u8, u8, Bool)?,
   max_played_wait: u8,
-  max_listed: Few,
+  max_listed: OneTo20,
 ) {
   failed_disk = Int(first) % sample.disks
   scenario = Scenario {
@@ -221,14 +211,14 @@ test "every figure is that of a plain version" (
     },
     failed_disk,
     second_failure: second.map(((further, micros, is_far)) => Failure {
-      disk: (failed_disk + 1 + Int(further) % (sample.disks - 1)) % sample.disks,
+      disk: sample.other_disk(failed_disk, further),
       at: Int(micros) * if is_far { 20us } else { 1us },
     }),
     max_played_wait: Int(max_played_wait) * 1us,
     max_listed,
   }
 
-  _ = compare_with_plain(design_for(sample.disks, sample.width), scenario)
+  _ = compare_with_plain(sample.design(), scenario)
 }
 
 const busy = Scenario {
@@ -248,11 +238,11 @@ test "the groups play the design's library, even when they round up to more stri
 test "with no buffer, every read would be late with no failure too" {
   // One stream asks every 1.006 s, so it reads 100 or 101 times during a pause of 100.6 s.
   scenario = Scenario {
-    ..base,
+    ..medium,
     stripes: 7,
     timing: Timing { seek: 0s, transfer: 6ms },
     station: Station { streams: 1, block_time: 1s, buffer: 0s, seed: 1 },
-    policy: Policy { ..base.policy, interruptions: 1, pause: 100600ms },
+    policy: Policy { ..medium.policy, interruptions: 1, pause: 100600ms },
   }
 
   both = compare(design_for(7, 3), scenario)
@@ -290,12 +280,12 @@ fn rehearsal_of(outcome: Outcome) -> Rehearsal {
 test "a rehearsal gives a full simulation's figures, whatever was rehearsed before it" (
   sample: Sample,
   stripes: FewStripes,
-  throttles: List<(Few, Few, Few, Tiny)>,
-  buffer: Few,
+  throttles: List<(OneTo20, OneTo20, OneTo20, Tiny)>,
+  buffer: OneTo20,
   seed: Int,
   disk: u8,
 ) {
-  design = design_for(sample.disks, sample.width)
+  design = sample.design()
   station = Station { ..busy.station, block_time: 30us, buffer: buffer * 1us, seed }
   scenario = Scenario { ..busy, stripes, station, failed_disk: Int(disk) % sample.disks }
   policies = throttles.map(((batch, rate, checkpoint_every, interruptions)) => {

@@ -1,14 +1,7 @@
-import ./drives { Timing }
-import ./playout { Tally }
-import ./samples { Sample }
-import ./catalog
+import ./samples { OneTo12, Sample, base, rehearsal_with, simulate_trials }
 
 fn summary_of(slacks: [Duration?]) -> Summary {
-  trials = slacks.map(least_slack => {
-    reads = Int(least_slack is not none)
-    Rehearsal(1s, Tally { reads, late: Int((least_slack else 0s) < 0s), least_slack })
-  })
-
+  trials = slacks.map(least_slack => rehearsal_with(1s, least_slack))
   var summary = Summary(Setting { batch: 1, rate: 1 }, trials[0])
   for number in 1..trials.size { summary.add(number, trials[number]) }
   summary
@@ -31,35 +24,18 @@ test "one trial that reads no audio leaves a setting unread, and the others stil
   expect summary.least_slack is none and summary.late == 2
 }
 
-const base = Scenario {
-  stripes: 20,
-  timing: Timing { seek: 8ms, transfer: 6ms },
-  station: Station { streams: 3, block_time: 300ms, buffer: 30ms, seed: 1 },
-  policy: Policy { batch: 48, rate: 100, checkpoint_every: 5, interruptions: 0, pause: 0s },
-  failed_disk: 0,
-  max_listed: 0,
-}
-
-type Few = Int where 1 <= it <= 12
-
 test "a survey gives the worst figures of the trials' full simulations" (
   sample: Sample,
-  count: Few,
-  throttles: (Few, Few, Few),
+  count: OneTo12,
+  throttles: (OneTo12, OneTo12, OneTo12),
   seed: i32,
 ) {
-  design = catalog.find(sample.disks, sample.width)?.design else panic("every sample has a design")
+  design = sample.design()
   tried = settings([throttles.0, throttles.1], [throttles.2 * 20])
-  trials = Trials { base: Scenario { ..base, station: Station { ..base.station, seed } }, count }
-  survey = trials.survey(design, tried)
+  first = Scenario { ..base, stripes: 20, station: Station { ..base.station, seed } }
+  survey = Trials { base: first, count }.survey(design, tried)
   for i, setting in tried {
-    runs = List.filled_by(count, number => simulation.compare(design, Scenario {
-      ..base,
-      station: Station { ..base.station, seed: Int(seed) + number },
-      policy: Policy { ..base.policy, batch: setting.batch, rate: setting.rate },
-      failed_disk: number % sample.disks,
-    }))
-
+    runs = simulate_trials(design, first, setting, count)
     expect_summary(survey.declustered[i], setting, runs.map(both => both.declustered))
     expect_summary(survey.conventional[i], setting, runs.map(both => both.conventional))
   }
