@@ -1,7 +1,8 @@
 // Words a simulation's results, with the two layouts side by side.
 import unicode { Align, format_table }
 import ./design { Design }
-import ./simulation { Comparison, Outcome, Scenario }
+import ./scenario { Scenario }
+import ./simulation { Comparison, Outcome }
 
 pub fn report(design: Design, scenario: Scenario, both: Comparison) -> Text {
   sections = [

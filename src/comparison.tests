@@ -2,7 +2,7 @@ import ./drives { Delay }
 import ./playout { LateRead, Station, Tally }
 import ./rebuild { Policy }
 import ./samples { FewStripes, Sample, base, design_for, disks_with_stripes }
-import ./simulation { Failure }
+import ./scenario { Failure }
 
 const one_stream = Scenario {
   ..base,

@@ -11,7 +11,8 @@ import ./plan_report
 import ./playout { Station, StreamCount }
 import ./rebuild { InterruptionCount, Policy, Positive }
 import ./report
-import ./simulation { Failure, Scenario }
+import ./scenario { Failure, Scenario }
+import ./simulation
 import ./trials { TrialCount, Trials }
 
 // How many late reads and lost stripes a report lists without --all.

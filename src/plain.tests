@@ -6,7 +6,8 @@ import ./drives { ExtraLoad }
 import ./layout { Layout }
 import ./playout { LateRead, Tally }
 import ./samples { disks_of }
-import ./simulation { Repair, Scenario }
+import ./scenario { Scenario }
+import ./world { Repair }
 
 pub data Figures {
   repairs: List<Repair> = [],

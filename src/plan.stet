@@ -2,7 +2,7 @@
 import ./design { Design }
 import ./drives { Delay }
 import ./playout { Station }
-import ./simulation { Scenario }
+import ./scenario { Scenario }
 import ./trials { Setting, Summary, Survey, Trials }
 
 const max_doublings = 4

@@ -5,7 +5,9 @@ import ./drives { Timing }
 import ./layout { Layout, Piece }
 import ./playout { Station, Tally }
 import ./rebuild { Policy }
-import ./simulation { Comparison, Rehearsal, Scenario }
+import ./rehearsal { Rehearsal }
+import ./scenario { Scenario }
+import ./simulation { Comparison }
 import ./trials { Setting }
 
 pub type Tiny = Int where 0 <= it <= 5
@@ -59,6 +61,16 @@ pub const base = Scenario {
   policy: Policy { batch: 48, rate: 100, checkpoint_every: 5, interruptions: 0, pause: 0s },
   failed_disk: 0,
   max_listed: 0,
+}
+
+// Its times are a few microseconds, so that many things happen at the same instant.
+pub const busy = Scenario {
+  stripes: 7,
+  timing: Timing { seek: 3us, transfer: 2us },
+  station: Station { streams: 5, block_time: 9us, buffer: 6us, seed: 1 },
+  policy: Policy { batch: 2, rate: 100_000, checkpoint_every: 2, interruptions: 2, pause: 40us },
+  failed_disk: 0,
+  max_listed: 1_000,
 }
 
 // What `simulate` finds in each of a setting's trials, worked out with none of a plan's code.

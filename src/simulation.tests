@@ -1,5 +1,9 @@
+import ./drives { Delay, Timing }
 import ./plain { Figures }
-import ./samples { FewStripes, OneTo20, Sample, Tiny, base, design_for, disks_of }
+import ./playout { Station }
+import ./rebuild { Policy }
+import ./samples { FewStripes, OneTo20, Sample, Tiny, base, busy, design_for, disks_of }
+import ./scenario { Failure }
 
 const medium = Scenario {
   ..base,
@@ -221,15 +225,6 @@ test "every figure is that of a plain version" (
   _ = compare_with_plain(sample.design(), scenario)
 }
 
-const busy = Scenario {
-  stripes: 7,
-  timing: Timing { seek: 3us, transfer: 2us },
-  station: Station { streams: 5, block_time: 9us, buffer: 6us, seed: 1 },
-  policy: Policy { batch: 2, rate: 100_000, checkpoint_every: 2, interruptions: 2, pause: 40us },
-  failed_disk: 0,
-  max_listed: 1_000,
-}
-
 test "the groups play the design's library, even when they round up to more stripes" {
   both = compare_with_plain(design_for(7, 3), busy)
   expect both.declustered.layout.stripes() == 7 and both.conventional.layout.stripes() == 8
@@ -266,35 +261,5 @@ test "a second failure at any instant gives the plain version's figures" {
         expect outcome.repairs[0].took + max_played_wait < second_failure.at
       }
     }
-  }
-}
-
-fn rehearsal_of(outcome: Outcome) -> Rehearsal {
-  Rehearsal {
-    took: outcome.repairs[0].took,
-    late: outcome.playout.late,
-    least_slack: outcome.playout.least_slack,
-  }
-}
-
-test "a rehearsal gives a full simulation's figures, whatever was rehearsed before it" (
-  sample: Sample,
-  stripes: FewStripes,
-  throttles: List<(OneTo20, OneTo20, OneTo20, Tiny)>,
-  buffer: OneTo20,
-  seed: Int,
-  disk: u8,
-) {
-  design = sample.design()
-  station = Station { ..busy.station, block_time: 30us, buffer: buffer * 1us, seed }
-  scenario = Scenario { ..busy, stripes, station, failed_disk: Int(disk) % sample.disks }
-  policies = throttles.map(((batch, rate, checkpoint_every, interruptions)) => {
-    Policy { batch, rate: rate * 70_000, checkpoint_every, interruptions, pause: 40us }
-  })
-
-  full = policies.map(policy => compare(design, Scenario { ..scenario, policy }))
-  expect rehearse(design, scenario, policies) == Rehearsals {
-    declustered: full.map(both => rehearsal_of(both.declustered)),
-    conventional: full.map(both => rehearsal_of(both.conventional)),
   }
 }

@@ -1,8 +1,9 @@
 // Puts every setting of the throttle through the same trials, and keeps the worst that each meets.
 import ./design { Design, DiskCount }
-import ./rebuild { Policy, Positive }
-import ./simulation { Rehearsal, Scenario }
 import ./playout { Station }
+import ./rebuild { Policy, Positive }
+import ./rehearsal { Rehearsal, rehearse }
+import ./scenario { Scenario }
 
 pub type TrialCount = Int where 1 <= it <= 1_000_000
 
@@ -85,11 +86,7 @@ pub fn Trials.survey(self, design: Design, settings: [Setting]) -> Survey {
 
   claim if succeeds {
     every number in 0..@count {
-      if simulation.rehearse(
-        design,
-        @scenario(number, design.disks),
-        @policies(settings),
-      ) returns both {
+      if rehearse(design, @scenario(number, design.disks), @policies(settings)) returns both {
         records(result.declustered, number, both.declustered)
           and records(result.conventional, number, both.conventional)
       }
@@ -97,7 +94,7 @@ pub fn Trials.survey(self, design: Design, settings: [Setting]) -> Survey {
   }
 
   policies = @policies(settings)
-  first = simulation.rehearse(design, @scenario(0, design.disks), policies)
+  first = rehearse(design, @scenario(0, design.disks), policies)
   var survey = Survey {
     declustered: List.filled_by(settings.size, i => Summary(settings[i], first.declustered[i])),
     conventional: List.filled_by(settings.size, i => Summary(settings[i], first.conventional[i])),
@@ -105,13 +102,13 @@ pub fn Trials.survey(self, design: Design, settings: [Setting]) -> Survey {
 
   for number in 1..@count {
     invariant every done in 0..number {
-      if simulation.rehearse(design, @scenario(done, design.disks), policies) returns ran {
+      if rehearse(design, @scenario(done, design.disks), policies) returns ran {
         records(survey.declustered, done, ran.declustered)
           and records(survey.conventional, done, ran.conventional)
       }
     }
 
-    both = simulation.rehearse(design, @scenario(number, design.disks), policies)
+    both = rehearse(design, @scenario(number, design.disks), policies)
     add_trial(edit survey.declustered, number, both.declustered)
     add_trial(edit survey.conventional, number, both.conventional)
   }

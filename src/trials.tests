@@ -1,4 +1,5 @@
 import ./samples { OneTo12, Sample, base, rehearsal_with, simulate_trials }
+import ./simulation { Outcome }
 
 fn summary_of(slacks: [Duration?]) -> Summary {
   trials = slacks.map(least_slack => rehearsal_with(1s, least_slack))
@@ -41,7 +42,7 @@ test "a survey gives the worst figures of the trials' full simulations" (
   }
 }
 
-fn expect_summary(summary: Summary, setting: Setting, outcomes: [simulation.Outcome]) {
+fn expect_summary(summary: Summary, setting: Setting, outcomes: [Outcome]) {
   expect summary.setting == setting
   expect summary.longest_rebuild == outcomes.map(outcome => outcome.repairs[0].took).max()
   expect summary.late == outcomes.sum(outcome => outcome.playout.late)
