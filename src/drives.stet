@@ -1,13 +1,9 @@
-// How long the disks take. Each serves one request at a time, in the order that they came. A time
-// is a Duration since the simulation began, less any time that it has skipped.
+// How long the disks take. Each serves one request at a time, in the order that they came.
+import ./clocks { PlayedTime }
 import ./layout { Layout, Piece, Place }
 
 pub type Delay = Duration where 0s <= it <= 24h
 pub type Period = Duration where 0s < it <= 24h
-
-// A Duration stops growing after some 36,500 years, so a time that's later than this may be wrong.
-pub const max_years = 36_000
-pub const end_of_clock: Duration = 24h * 365 * max_years
 
 pub data Timing { seek: Delay, transfer: Period }
 
@@ -15,7 +11,7 @@ pub data Timing { seek: Delay, transfer: Period }
 pub data ExtraLoad { reads: Int = 0, busy: Duration = 0s }
 
 type Drive {
-  free_at: Duration = 0s,
+  free_at: PlayedTime = 0s,
   head: Int = 0,  // the slot that comes under the head next
   extra: ExtraLoad = ExtraLoad {},
 }
@@ -24,11 +20,11 @@ pub type Drives {
   timing: Timing,
   drives: List<Drive>,
   // When the latest write to each place ends.
-  pub readonly written_at: ProofOnly<SpecMap<Place, Duration>> = proof_only(SpecMap()),
+  pub readonly written_at: ProofOnly<SpecMap<Place, PlayedTime>> = proof_only(SpecMap()),
 }
 
 // Whether each of the disk's slots below `end` has been written by that time.
-pub spec fn Drives.has_written(self, disk: Int, end: Int, time: Duration) -> Bool {
+pub spec fn Drives.has_written(self, disk: Int, end: Int, time: PlayedTime) -> Bool {
   every place: Place {
     if place.disk == disk and 0 <= place.slot < end {
       @written_at.get(place) is some(done_at) and done_at <= time
@@ -41,7 +37,7 @@ pub fn Drives.new(count: Size, timing: Timing) -> Drives {
 }
 
 // Queues a read or a write of one slot, and returns when it will be done.
-pub fn Drives.access(edit self, place: Place, now: Duration) -> Duration {
+pub fn Drives.access(edit self, place: Place, now: PlayedTime) -> PlayedTime {
   edit drive = @drives[place.disk]
   drive.free_at = max(drive.free_at, now) + @timing.service_time(drive.head, place.slot)
   drive.head = place.slot + 1
@@ -49,7 +45,7 @@ pub fn Drives.access(edit self, place: Place, now: Duration) -> Duration {
 }
 
 // Queues a write of one slot, and returns when it will be done.
-pub fn Drives.write(edit self, place: Place, now: Duration) -> Duration {
+pub fn Drives.write(edit self, place: Place, now: PlayedTime) -> PlayedTime {
   done_at = @access(place, now)
   @written_at = proof_only(@written_at.with_entry(place, done_at))
   done_at
@@ -60,8 +56,8 @@ pub fn Drives.read_rest_of_stripe(
   edit self,
   layout: Layout,
   piece: Piece,
-  now: Duration,
-) -> Duration {
+  now: PlayedTime,
+) -> PlayedTime {
   claim result >= now
 
   var done = now
@@ -78,14 +74,14 @@ pub fn Drives.read_rest_of_stripe(
 }
 
 // Queues a flush of the disk's cache, which costs a seek, and returns when it will be done.
-pub fn Drives.flush(edit self, disk: Int, now: Duration) -> Duration {
+pub fn Drives.flush(edit self, disk: Int, now: PlayedTime) -> PlayedTime {
   edit drive = @drives[disk]
   drive.free_at = max(drive.free_at, now) + @timing.seek
   drive.free_at
 }
 
 // Returns when every request so far will be done.
-pub fn Drives.idle_at(self) -> Duration { @drives.map(drive => drive.free_at).max() else 0s }
+pub fn Drives.idle_at(self) -> PlayedTime { @drives.map(drive => drive.free_at).max() else 0s }
 
 pub fn Drives.extra_loads(self) -> List<ExtraLoad> { @drives.map(drive => drive.extra) }
 

@@ -2,9 +2,10 @@
 import cli
 import io
 import ./catalog { Found }
+import ./clocks { end_of_clock, max_years }
 import ./comparison
 import ./design { Design, DiskCount, Width }
-import ./drives { Delay, Period, Timing, end_of_clock, max_years }
+import ./drives { Delay, Period, Timing }
 import ./layout { Capacity }
 import ./plan
 import ./plan_report

@@ -3,7 +3,8 @@
 import random
 import ./array { Array, one_failure_loses_nothing }
 import ./audio
-import ./drives { Delay, Drives, Period, end_of_clock }
+import ./clocks { Clocks, ElapsedTime, PlayedTime, end_of_clock }
+import ./drives { Delay, Drives, Period }
 
 pub type StreamCount = Int where 1 <= it <= 1_000_000
 
@@ -15,7 +16,7 @@ pub data Station {
 }
 
 // `needed_at` includes any time that was skipped before the read was asked for.
-pub data LateRead { stream: Int, needed_at: Duration, late_by: Duration }
+pub data LateRead { stream: Int, needed_at: ElapsedTime, late_by: Duration }
 
 pub data Tally {
   reads: Int = 0,
@@ -29,7 +30,7 @@ pub data Tally {
 }
 
 // A stream's next read.
-data Request { stream: Int, block: Int, asked_at: Duration, needed_at: Duration }
+data Request { stream: Int, block: Int, asked_at: PlayedTime, needed_at: PlayedTime }
   where asked_at <= needed_at <= asked_at + 24h
 
 pub type Playout {
@@ -38,7 +39,6 @@ pub type Playout {
   max_listed: Int,      // An overloaded array can have too many late reads to keep.
   requests: Heap<Request>,
   pub readonly tally: Tally = Tally {},
-  pub readonly skipped: Duration = 0s,  // The streams' and the disks' own times leave this out.
   history: ProofOnly<List<Read>> = proof_only([]),
 }
   // No stream is dropped, and the earliest request is served first.
@@ -63,7 +63,7 @@ pub type Playout {
   }
 
 // A read that has been made. One of lost audio never arrives.
-data Read { needed_at: Duration, arrived_at: Duration? }
+data Read { needed_at: PlayedTime, arrived_at: PlayedTime? }
 
 spec fn is_late(made: Read) -> Bool { made.arrived_at is some(time) and time > made.needed_at }
 
@@ -86,7 +86,13 @@ pub fn Playout.new(station: Station, library_blocks: Int, max_listed: Int = 0) -
 }
 
 // Makes every read that's asked for before `end`, or until the clock runs out.
-pub fn Playout.run_until(edit self, end: Duration, array: Array, edit drives: Drives) {
+pub fn Playout.run_until(
+  edit self,
+  end: PlayedTime,
+  clocks: Clocks,
+  array: Array,
+  edit drives: Drives,
+) {
   claim every request in @requests.items() { request.asked_at >= min(end, end_of_clock) }
   claim @tally.reads == old @tally.reads + fetch.calls.size
   claim if array.lacks_one_disk_at_most() { @tally.missing == old @tally.missing }
@@ -94,20 +100,23 @@ pub fn Playout.run_until(edit self, end: Duration, array: Array, edit drives: Dr
   while @requests.peek() is some(request) and request.asked_at < min(end, end_of_clock) {
     decreases @requests.items().sum(waiting => time_left(waiting))
 
-    next = @serve(copy request, array, edit drives)
+    next = @serve(copy request, clocks, array, edit drives)
     @requests.replace_first(next, is_earlier)
   }
 }
-
-// Lets time go by, with the streams as they stand.
-pub fn Playout.skip(edit self, time: Duration) { @skipped += time }
 
 spec fn time_left(request: Request) -> Int {
   max((end_of_clock + 24h).micros() - request.needed_at.micros(), 0)
 }
 
 // Returns the stream's next request.
-fn Playout.serve(edit self, request: Request, array: Array, edit drives: Drives) -> Request {
+fn Playout.serve(
+  edit self,
+  request: Request,
+  clocks: Clocks,
+  array: Array,
+  edit drives: Drives,
+) -> Request {
   claim fetch.calls.size == 1
   claim every fetch(asked, _, _) returned arrived_at {
     @history == old @history + [Read { needed_at: asked.needed_at, arrived_at }]
@@ -132,7 +141,7 @@ fn Playout.serve(edit self, request: Request, array: Array, edit drives: Drives)
     if @tally.first_late.size < @max_listed {
       @tally.first_late.push(LateRead {
         stream: request.stream,
-        needed_at: request.needed_at + @skipped,
+        needed_at: clocks.to_elapsed(request.needed_at),
         late_by,
       })
     }
@@ -149,7 +158,7 @@ fn Playout.serve(edit self, request: Request, array: Array, edit drives: Drives)
 }
 
 // Returns when the block arrives, or none if it's lost.
-fn fetch(request: Request, array: Array, edit drives: Drives) -> Duration? {
+fn fetch(request: Request, array: Array, edit drives: Drives) -> PlayedTime? {
   claim if array.lacks_one_disk_at_most() { result is not none }
 
   piece = array.layout.piece_of_block(request.block)

@@ -17,13 +17,13 @@ fn one_stream(buffer: Delay) -> Playout {
 
 test "a block that arrives just as it's needed isn't late" {
   var playout = one_stream(10ms), drives = three_drives()
-  playout.run_until(100s, one_group(), edit drives)
+  playout.run_until(100s, Clocks(), one_group(), edit drives)
   expect playout.tally == Tally { reads: 100, least_slack: 0s }
 }
 
 test "a late block puts off the rest of its stream" {
   var playout = one_stream(7ms), drives = three_drives()
-  playout.run_until(3s, one_group(), edit drives)
+  playout.run_until(3s, Clocks(), one_group(), edit drives)
   expect playout.tally.late == 3 and playout.tally.longest_gap == 3ms
   expect playout.tally.least_slack == -3ms
   expect playout.tally.first_late == [
@@ -36,7 +36,7 @@ test "a block on a dead disk waits for the rest of its stripe" {
   var playout = one_stream(15ms), drives = three_drives(), array = one_group()
   array.fail_disk(1)
   _ = drives.access(Place { disk: 0, slot: 9 }, 0s)
-  playout.run_until(1s, array, edit drives)
+  playout.run_until(1s, Clocks(), array, edit drives)
   expect playout.tally.first_late == [LateRead { stream: 0, needed_at: 15ms, late_by: 5ms }]
   expect drives.extra_loads().map(load => load.reads) == [1, 0, 1]
 }
@@ -45,7 +45,7 @@ test "lost audio is counted, and the stream plays on" {
   var playout = one_stream(15ms), drives = three_drives(), array = one_group()
   array.fail_disk(0)
   array.fail_disk(1)
-  playout.run_until(60s, array, edit drives)
+  playout.run_until(60s, Clocks(), array, edit drives)
   expect playout.tally == Tally { reads: 60, missing: 40, least_slack: 5ms }
 }
 
@@ -53,14 +53,14 @@ test "a read of lost audio has no slack" {
   var playout = one_stream(15ms), drives = three_drives(), array = one_group()
   array.fail_disk(0)
   array.fail_disk(1)
-  playout.run_until(1s, array, edit drives)
+  playout.run_until(1s, Clocks(), array, edit drives)
   expect playout.tally == Tally { reads: 1, missing: 1, least_slack: none }
 }
 
 test "more streams than the disks can serve are late, but their queues stay bounded" {
   station = Station { streams: 600, block_time: 1s, buffer: 100ms, seed: 1 }
   var playout = Playout(station, 60), drives = three_drives()
-  playout.run_until(20s, one_group(), edit drives)
+  playout.run_until(20s, Clocks(), one_group(), edit drives)
   expect playout.tally.late > playout.tally.reads / 2
   expect drives.idle_at() <= 20s + 600 * 10ms
 }
@@ -144,7 +144,7 @@ test "the late reads are those of a plain version" (
   }
 
   var drives = Drives(sample.disks, Timing { seek: 0s, transfer: 10ms })
-  playout.run_until(300ms, array, edit drives)
+  playout.run_until(300ms, Clocks(), array, edit drives)
 
   dead_disk: Int? = if is_degraded { 0 } else { none }
   (reads, gaps) = play_plainly(array.layout, dead_disk, starts, block_time, buffer, 300)

@@ -4,6 +4,7 @@
 // time. Each waits for its reads, and for the write and any checkpoint before it. The next batch
 // waits for the last write, and for the throttle.
 import ./array { Array }
+import ./clocks { PlayedTime }
 import ./drives { Delay, Drives }
 import ./layout { Place }
 
@@ -21,14 +22,14 @@ pub data Policy {
 pub type Rebuild {
   pub readonly disk: Int,
   policy: Policy,
-  pub readonly due: Duration,           // when `step` should next be called
-  arrivals: Deque<Duration> = Deque(),  // when each piece that's left of the batch will be in hand
-  next_batch_at: Duration,
+  pub readonly due: PlayedTime,           // when `step` should next be called
+  arrivals: Deque<PlayedTime> = Deque(),  // when each piece that's left of the batch will arrive
+  next_batch_at: PlayedTime,
   pub readonly interruptions: Int = 0,
   pub readonly redone: Int = 0,  // pieces that interruptions have thrown away
 }
 
-pub fn Rebuild.new(disk: Int, policy: Policy, now: Duration) -> Rebuild {
+pub fn Rebuild.new(disk: Int, policy: Policy, now: PlayedTime) -> Rebuild {
   Rebuild { disk, policy, due: now, next_batch_at: now }
 }
 

@@ -1,8 +1,8 @@
 // Runs one of a plan's trials with many throttles, and keeps only the figures that a plan needs.
 import parallel
 import ./array { Array, whole_arrays_are_equal }
+import ./clocks { end_of_clock }
 import ./design { Design }
-import ./drives { end_of_clock }
 import ./layout { Layout }
 import ./playout { Tally }
 import ./rebuild { Policy }

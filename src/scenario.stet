@@ -1,10 +1,11 @@
 // What a run is given: its size, the disks, the station, the throttle and the failures.
+import ./clocks { ElapsedTime }
 import ./drives { Delay, Timing }
 import ./layout { StripeCount }
 import ./playout { Station }
 import ./rebuild { Policy }
 
-pub data Failure { disk: Int, at: Duration }
+pub data Failure { disk: Int, at: ElapsedTime }
 
 pub data Scenario {
   stripes: StripeCount,

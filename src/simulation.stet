@@ -1,6 +1,7 @@
 // Simulates one scenario in both layouts, and gathers the figures that compare them.
 import ./array { Array, one_disk_ruins_nothing, one_failure_loses_nothing }
 import ./audio
+import ./clocks { ElapsedTime }
 import ./design { Design }
 import ./drives { Drives, ExtraLoad }
 import ./layout { Layout }
@@ -16,8 +17,8 @@ pub data Outcome {
   repairs: List<Repair>,
   // If a second disk failed during the first one's rebuild, how many slots that had rebuilt.
   rebuilt_in_time: Int?,
-  elapsed: Duration,  // including any wait between the rebuilds, whether played or skipped
-  skipped: Duration,  // the part of that wait that wasn't played
+  elapsed: ElapsedTime,  // including any wait between the rebuilds, whether played or skipped
+  skipped: Duration,     // the part of that wait that wasn't played
   extra_loads: List<ExtraLoad>,
   playout: Tally,
   late_without_failure: Int,  // in the same playout, for as long as it was played
@@ -189,10 +190,12 @@ pub fn simulate_layout(take layout: Layout, scenario: Scenario, library_blocks: 
     repairs,
     rebuilt_in_time: world.rebuilt_in_time,
     elapsed: world.elapsed(),
-    skipped: world.playout.skipped,
+    skipped: world.clocks.skipped,
     extra_loads: world.drives.extra_loads(),
     playout: world.playout.tally,
-    late_without_failure: late_without_failure(layout, scenario, library_blocks, world.now),
+    late_without_failure: late_without_failure(
+      layout, scenario, library_blocks, world.clocks.played,
+    ),
     lost_stripes,
     intact_blocks: count_intact_blocks(world.array),
     array: proof_only(world.array),

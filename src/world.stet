@@ -3,6 +3,7 @@ import ./array {
   Array, DoubleFailure, one_rebuild_makes_it_whole, rebuilding_destroys_no_more,
   second_failure_destroys, spared_blocks_are_readable, two_rebuilds_recover_the_rest,
 }
+import ./clocks { Clocks, ElapsedTime, PlayedTime }
 import ./drives { Drives }
 import ./layout { Layout }
 import ./playout { Playout }
@@ -11,7 +12,7 @@ import ./scenario { Failure, Scenario }
 
 pub data Repair {
   disk: Int,
-  failed_at: Duration,
+  failed_at: ElapsedTime,
   took: Duration,  // since it failed, including any wait for the other disk's rebuild
   redone: Int,
 }
@@ -20,7 +21,7 @@ pub type World {
   pub readonly array: Array,
   pub readonly drives: Drives,
   pub readonly playout: Playout,
-  pub readonly now: Duration = 0s,  // This leaves out the time that the playout has skipped.
+  pub readonly clocks: Clocks = Clocks(),
   coming_failure: Failure? = none,
   pub readonly rebuilt_in_time: Int? = none,
 }
@@ -37,7 +38,7 @@ pub fn late_without_failure(
   layout: Layout,
   scenario: Scenario,
   library_blocks: Int,
-  end: Duration,
+  end: PlayedTime,
 ) -> Int {
   var world = World(Array(layout), scenario, library_blocks)
   world.advance_to(end)
@@ -46,7 +47,7 @@ pub fn late_without_failure(
 
 fn World.new(take array: Array, scenario: Scenario, library_blocks: Int) -> World {
   claim result.array == old array
-  claim result.playout.tally.missing == 0 and result.playout.skipped == 0s
+  claim result.playout.tally.missing == 0 and result.clocks.skipped == 0s
 
   World {
     drives: Drives(array.layout.disks, scenario.timing),
@@ -55,14 +56,16 @@ fn World.new(take array: Array, scenario: Scenario, library_blocks: Int) -> Worl
   }
 }
 
-pub fn World.elapsed(self) -> Duration { max(@now, @drives.idle_at()) + @playout.skipped }
+pub fn World.elapsed(self) -> ElapsedTime {
+  @clocks.to_elapsed(max(@clocks.played, @drives.idle_at()))
+}
 
 pub fn World.into_array(take self) -> Array { take @array }
 
 // Fails the scenario's disks, and plays on until they're rebuilt.
 fn World.run(edit self, scenario: Scenario) -> List<Repair> {
   proved require @array.is_whole_except(scenario.failed_disk) and @rebuilt_in_time is none
-  proved require @playout.skipped == 0s
+  proved require @clocks.skipped == 0s
   claim terminates
   claim @array.layout == old @array.layout and 0 <= scenario.failed_disk < @array.layout.disks
   claim if scenario.second_failure is some(second) {
@@ -80,7 +83,7 @@ fn World.run(edit self, scenario: Scenario) -> List<Repair> {
 
   claim before Rebuild.new(_, policy, _) { policy == scenario.policy }
   claim meets_each_failure(result, scenario)
-  claim @playout.skipped == unplayed_wait(result[0], scenario)
+  claim @clocks.skipped == unplayed_wait(result[0], scenario)
   claim if scenario.second_failure is some(second) {
     (@rebuilt_in_time is none) == (second.at > result[0].took)
   }
@@ -96,8 +99,8 @@ fn World.run(edit self, scenario: Scenario) -> List<Repair> {
 
   // The station plays on, so that its buffers can refill. Playing for years would take too long.
   if @coming_failure is not none {
-    @advance_to(min(second.at, @now + scenario.max_played_wait))
-    @playout.skip(second.at - @now)
+    @advance_to(min(@clocks.to_played(second.at), @clocks.played + scenario.max_played_wait))
+    @clocks.skip_to(second.at)
     @fail_second_disk(first, second.disk)
   }
 
@@ -114,7 +117,7 @@ fn World.run(edit self, scenario: Scenario) -> List<Repair> {
 
 fn World.fail_second_disk(edit self, first: Int, second: Int) {
   // At most one of the pieces that count as rebuilt is still to be written.
-  proved require @drives.has_written(first, @array.filled(first) - 1, @now)
+  proved require @drives.has_written(first, @array.filled(first) - 1, @clocks.played)
   claim @array.layout == old @array.layout
   claim identical(self, World { ..old self, array: @array, coming_failure: none })
   claim if 0 <= first < @array.layout.disks and first != second and (old @array).is_rebuilt(first) {
@@ -136,6 +139,8 @@ fn World.repair(edit self, failure: Failure, policy: Policy) -> Repair {
     @array.is_whole_except(failure.disk) and @array.filled(failure.disk) == 0
   }
 
+  // If a failure is still to come, nothing has been skipped, so the claims need no conversion.
+  proved require if @coming_failure is not none { @clocks.skipped == 0s }
   claim 0 <= failure.disk < @array.layout.disks
   claim @array.layout == old @array.layout and @array.is_rebuilt(failure.disk)
   claim if old @coming_failure is none and (old @array).is_whole_except(failure.disk) {
@@ -145,16 +150,19 @@ fn World.repair(edit self, failure: Failure, policy: Policy) -> Repair {
   }
 
   claim @has_only_rebuilt(failure.disk, old self)
-  claim @playout.skipped == old @playout.skipped
+  claim @clocks.skipped == old @clocks.skipped
   claim before Rebuild.new(_, used, _) { used == policy }
   claim result.disk == failure.disk and result.failed_at == failure.at
-  claim result.took == @now + @playout.skipped - failure.at
-  claim if old @coming_failure is some(second) { (@coming_failure is none) == (second.at <= @now) }
-  claim if @coming_failure is not none {
-    @drives.has_written(failure.disk, @array.filled(failure.disk), @now)
+  claim result.took == @clocks.to_elapsed(@clocks.played) - failure.at
+  claim if old @coming_failure is some(second) {
+    (@coming_failure is none) == (second.at <= @clocks.played)
   }
 
-  var rebuild = Rebuild(failure.disk, policy, @now)
+  claim if @coming_failure is not none {
+    @drives.has_written(failure.disk, @array.filled(failure.disk), @clocks.played)
+  }
+
+  var rebuild = Rebuild(failure.disk, policy, @clocks.played)
   loop {
     decreases (Int(@coming_failure is not none), rebuild.steps_left(@array))
     invariant rebuild.disk == failure.disk and @array.layout == old @array.layout
@@ -176,8 +184,8 @@ fn World.repair(edit self, failure: Failure, policy: Policy) -> Repair {
     }
 
     // A failure comes before whatever else happens at the same time.
-    if @coming_failure is some(second) and second.at <= rebuild.due {
-      @advance_to(second.at)
+    if @coming_failure is some(second) and @clocks.to_played(second.at) <= rebuild.due {
+      @advance_to(@clocks.to_played(second.at))
       @rebuilt_in_time = @array.filled(failure.disk)
       @fail_second_disk(failure.disk, second.disk)
     }
@@ -193,19 +201,19 @@ fn World.repair(edit self, failure: Failure, policy: Policy) -> Repair {
   Repair {
     disk: failure.disk,
     failed_at: failure.at,
-    took: @now + @playout.skipped - failure.at,
+    took: @clocks.to_elapsed(@clocks.played) - failure.at,
     redone: rebuild.redone,
   }
 }
 
-fn World.advance_to(edit self, time: Duration) {
-  claim identical(self, World { ..old self, playout: @playout, drives: @drives, now: time })
-  claim @playout.skipped == old @playout.skipped
+fn World.advance_to(edit self, time: PlayedTime) {
+  claim identical(self, World { ..old self, playout: @playout, drives: @drives, clocks: @clocks })
+  claim @clocks.played == time and @clocks.skipped == old @clocks.skipped
   claim identical(@drives.written_at, old @drives.written_at)
   claim if @array.lacks_one_disk_at_most() { @playout.tally.missing == old @playout.tally.missing }
 
-  @playout.run_until(time, @array, edit @drives)
-  @now = time
+  @playout.run_until(time, @clocks, @array, edit @drives)
+  @clocks.play_to(time)
 }
 
 // Since `start`, nothing has been lost, unless the failure that was coming has come.
