@@ -3,17 +3,18 @@ import cli
 import io
 import ./catalog { Found }
 import ./clocks { end_of_clock, max_years }
-import ./comparison
 import ./design { Design, DiskCount, Width }
+import ./design_report
 import ./drives { Delay, Period, Timing }
 import ./layout { Capacity }
 import ./plan
 import ./plan_report
 import ./playout { Station, StreamCount }
 import ./rebuild { InterruptionCount, Policy, Positive }
-import ./report
+import ./report_parts
 import ./scenario { Failure, Scenario }
 import ./simulation
+import ./simulation_report
 import ./trials { TrialCount, Trials }
 
 // How many late reads and lost stripes a report lists without --all.
@@ -28,7 +29,7 @@ claim before simulation.compare(design, scenario) { scenario.stripes * design.wi
 claim before plan.make(design, trials, _, _) { trials.base.stripes * design.width <= 500_000_000 }
 
 // No disk in the declustered layout holds more pieces than the capacity.
-claim before report.capacity_line(capacity, declustered, _) {
+claim before report_parts.capacity_line(capacity, declustered, _) {
   every disk in 0..declustered.disks { declustered.pieces_on(disk) <= capacity }
 }
 
@@ -239,12 +240,8 @@ fn find_design(disks: DiskCount, width: Width) -> Found {
 
 fn run(command: Command) -> Text {
   match command {
-    :design(disks, width, options) => {
-      found = find_design(disks, width)
-      var text = report.design_summary(found)
-      if options.blocks { text.add(report.design_blocks(found.design)) }
-      text
-    }
+    :design(disks, width, options) =>
+      design_report.report(find_design(disks, width), options.blocks)
     :simulate(disks, width, options) => {
       capacity = capacity_for(options.capacity, disks)
       asked = scenario_for(options, disks, width)
@@ -253,12 +250,14 @@ fn run(command: Command) -> Text {
       both = simulation.compare(found.design, scenario)
       if max(both.declustered.elapsed, both.conventional.elapsed) > end_of_clock { fail too_long() }
 
-      var text = report.design_summary(found)
+      var text = report_parts.design_summary(found)
       if capacity is some(room) {
-        text.add(report.capacity_line(room, both.declustered.layout, both.conventional.layout))
+        text.add(
+          report_parts.capacity_line(room, both.declustered.layout, both.conventional.layout)
+        )
       }
 
-      text + comparison.report(found.design, scenario, both)
+      text + simulation_report.report(found.design, scenario, both)
     }
     :plan(disks, width, options) => {
       settings = trials.settings(options.batches.items, options.rates.items)
@@ -268,11 +267,11 @@ fn run(command: Command) -> Text {
       to_run = Trials { ..asked, base: fit(asked.base, found.design, capacity) }
       made = plan.make(found.design, to_run, settings, options.margin) catch _ { fail too_long() }
 
-      var text = report.design_summary(found)
+      var text = report_parts.design_summary(found)
       if capacity is some(room) {
         // Whichever disk a trial fails, its fullest disks hold as much as the first trial's.
         (declustered, conventional) = simulation.layouts(found.design, to_run.base)
-        text.add(report.capacity_line(room, declustered, conventional))
+        text.add(report_parts.capacity_line(room, declustered, conventional))
       }
 
       text + plan_report.report(disks, to_run, made)
@@ -282,7 +281,7 @@ fn run(command: Command) -> Text {
 
 fn suggest_sizes(size: NoDesign) -> u8 {
   nearby = catalog.nearby(size.disks, size.width)
-  io.print_error("decluster: {report.no_design(size.disks, size.width, nearby)}")
+  io.print_error("decluster: {design_report.no_design(size.disks, size.width, nearby)}")
   1
 }
 

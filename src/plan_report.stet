@@ -1,9 +1,9 @@
 // Words a plan: a table of the settings, and then the advice for each layout.
 import unicode { Align, format_table }
-import ./comparison { time_text }
 import ./design { DiskCount }
 import ./drives { Delay }
 import ./plan { Advice, Plan }
+import ./report_parts { time_text }
 import ./trials { Summary, Survey, Trials }
 
 pub fn report(disks: DiskCount, trials: Trials, plan: Plan) -> Text {

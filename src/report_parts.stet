@@ -1,6 +1,5 @@
-// Words the results for the engineer.
+// Words what the reports share: their opening lines, and lengths of time.
 import ./catalog { Family, Found }
-import ./design { Design, DiskCount, Width }
 import ./layout { Capacity, Layout }
 
 table family_name(family: Family) -> Str {
@@ -27,20 +26,14 @@ pub fn capacity_line(capacity: Capacity, declustered: Layout, conventional: Layo
     + "and {conventional.most_slots().with_commas()} conventional.\n"
 }
 
-pub fn design_blocks(design: Design) -> Text {
-  var text = ""
-  for block in design.blocks { text.add("{block.map(disk => "{disk}").join(" ")}\n") }
-  text
+pub fn time_text(time: Duration) -> Text {
+  if time < 1s { return "{time}" }
+  seconds = time.seconds()
+  if time < 1m { return "{seconds}.{(time.ms() % 1000).zero_pad(3)}s" }
+  minutes = seconds / 60
+  if time < 1h { return "{minutes}m{(seconds % 60).zero_pad(2)}s" }
+  "{minutes / 60}h{(minutes % 60).zero_pad(2)}m{(seconds % 60).zero_pad(2)}s"
 }
 
-pub fn no_design(disks: DiskCount, width: Width, nearby: [Design]) -> Text {
-  var text = "found no design for {disks} disks and width {width}"
-  if width >= disks { text.add(", since a stripe has to leave some disk out") }
-  text.add(".\nNearby sizes that work:")
-  for design in nearby {
-    text.add("\n  {design.disks} disks and width {design.width}")
-    text.add(" ({design.blocks.size.with_commas()} blocks)")
-  }
-
-  text
-}
+expect [1us, 250ms, 1050ms, 59999ms, 61s, 3601s].map(time => time_text(time))
+  == ["0.001ms", "250ms", "1.050s", "59.999s", "1m01s", "1h00m01s"]

@@ -1,6 +1,7 @@
 // Words a simulation's results, with the two layouts side by side.
 import unicode { Align, format_table }
 import ./design { Design }
+import ./report_parts { time_text }
 import ./scenario { Scenario }
 import ./simulation { Comparison, Outcome }
 
@@ -155,15 +156,3 @@ fn percent(part: Duration, whole: Duration) -> Text {
   if whole == 0s { return "0.0%" }  // There was nothing left to rebuild from.
   "{(100.0 * part.float_seconds() / whole.float_seconds()).to_fixed(1)}%"
 }
-
-pub fn time_text(time: Duration) -> Text {
-  if time < 1s { return "{time}" }
-  seconds = time.seconds()
-  if time < 1m { return "{seconds}.{(time.ms() % 1000).zero_pad(3)}s" }
-  minutes = seconds / 60
-  if time < 1h { return "{minutes}m{(seconds % 60).zero_pad(2)}s" }
-  "{minutes / 60}h{(minutes % 60).zero_pad(2)}m{(seconds % 60).zero_pad(2)}s"
-}
-
-expect [1us, 250ms, 1050ms, 59999ms, 61s, 3601s].map(time => time_text(time))
-  == ["0.001ms", "250ms", "1.050s", "59.999s", "1m01s", "1h00m01s"]
