@@ -235,10 +235,19 @@ fn Layout.repeating(rows: [Block], disks: DiskCount, width: Width, stripes: Stri
   Layout { disks, width, repeats: stripes.ceil_div(rows.size), places, pieces }
 }
 
+// In a conventional layout, each row is a parity group.
+pub fn Layout.rows(self) -> Int { @places.size }
+
 pub fn Layout.stripes(self) -> Int { @repeats * @places.size }
 
 // Returns how many pieces the disk holds.
 pub fn Layout.slots(self, disk: Int) -> Int { @repeats * @pieces[disk].size }
+
+pub fn Layout.is_idle(self, disk: Int) -> Bool { @slots(disk) == 0 }
+
+pub fn Layout.idle_disks(self) -> Int {
+  List.filled_by(@disks, disk => disk).count(disk => @is_idle(disk))
+}
 
 // Returns how many pieces the fullest disk holds.
 pub fn Layout.most_slots(self) -> Int {

@@ -1,4 +1,4 @@
-import ./samples { FewStripes, Sample, design_for, disks_of }
+import ./samples { FewStripes, Sample, design_for, disks_of, disks_with_stripes }
 
 test "no stripe has two pieces on one disk" (sample: Sample, stripes: FewStripes) {
   layout = sample.layout(stripes)
@@ -59,6 +59,14 @@ test "conventional groups leave spare disks idle, but not the one that's named" 
     == [[0, 1, 2], [3, 4, 5], [0, 1, 2]]
   expect plain.slots(6) == 0 and plain.slots(7) == 0
   expect disks_of(Layout.conventional(8, 3, 3, 7), 1) == [3, 4, 7]
+}
+
+test "the idle disks are those with no stripe, and there are as many whichever disk is named" {
+  (width, groups, idle) = each((2, 4, 0), (3, 2, 2), (5, 1, 3))
+  layout = Layout.conventional(8, width, 5, each(0..8))
+  used = disks_with_stripes(layout)
+  for disk in 0..8 { expect layout.is_idle(disk) == not used.has(disk) }
+  expect layout.rows() == groups and layout.idle_disks() == idle
 }
 
 // Counts the pieces on each disk, stripe by stripe.

@@ -257,7 +257,7 @@ fn run(command: Command) -> Text {
         )
       }
 
-      text + simulation_report.report(found.design, scenario, both)
+      text + simulation_report.report(scenario, both)
     }
     :plan(disks, width, options) => {
       settings = trials.settings(options.batches.items, options.rates.items)

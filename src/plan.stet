@@ -1,6 +1,7 @@
 // Chooses the throttle and the buffer that keep the music playing, for each layout.
 import ./design { Design }
 import ./drives { Delay }
+import ./layout { Layout }
 import ./playout { Station }
 import ./scenario { Scenario }
 import ./trials { Setting, Summary, Survey, Trials }
@@ -58,7 +59,9 @@ pub fn make(design: Design, trials: Trials, settings: [Setting], margin: Delay) 
 
   var buffer = trials.base.station.buffer
   as_given = trials.survey(design, settings)
-  idle = design.disks % design.width
+
+  // The groups leave as many disks idle in every trial as in the first, which fails disk 0.
+  idle = Layout.conventional(design.disks, design.width, trials.base.stripes, 0).idle_disks()
   var declustered = first_advice(trials.base, design.disks, as_given.declustered, margin)
   var conventional = first_advice(trials.base, design.disks - idle, as_given.conventional, margin)
   for _ in 0..max_doublings {

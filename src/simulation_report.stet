@@ -1,13 +1,12 @@
 // Words a simulation's results, with the two layouts side by side.
 import unicode { Align, format_table }
-import ./design { Design }
 import ./report_parts { time_text }
 import ./scenario { Scenario }
 import ./simulation { Comparison, Outcome }
 
-pub fn report(design: Design, scenario: Scenario, both: Comparison) -> Text {
+pub fn report(scenario: Scenario, both: Comparison) -> Text {
   sections = [
-    setup(design, scenario, both),
+    setup(scenario, both),
     totals(both),
     survivors(both),
     findings("Declustered", both.declustered, scenario.max_listed),
@@ -16,12 +15,12 @@ pub fn report(design: Design, scenario: Scenario, both: Comparison) -> Text {
   sections.join("\n")
 }
 
-fn setup(design: Design, scenario: Scenario, both: Comparison) -> Text {
+fn setup(scenario: Scenario, both: Comparison) -> Text {
   shared = both.declustered.layout.shared_stripes(0, 1)
   var text = "Declustered: each pair of disks shares {shared.with_noun("stripe", "stripes")}.\n"
-  text.add("Conventional: {(design.disks / design.width).with_noun("group", "groups")}")
-  text.add(" of {design.width} disks")
-  idle = design.disks % design.width
+  groups = both.conventional.layout
+  text.add("Conventional: {groups.rows().with_noun("group", "groups")} of {groups.width} disks")
+  idle = groups.idle_disks()
   text.add(if idle == 0 { ".\n" } else { ", and {idle} left idle.\n" })
 
   text.add("Disk {scenario.failed_disk} fails")
@@ -59,7 +58,7 @@ fn total_rows(outcome: Outcome, surviving: [Int], shows_skipped: Bool) -> List<(
       }
     }
 
-    took = if is_idle(outcome, repair.disk) { "idle" } else { time_text(repair.took) }
+    took = if outcome.layout.is_idle(repair.disk) { "idle" } else { time_text(repair.took) }
     rows.push(("Time to rebuild disk {repair.disk}", took))
   }
 
@@ -102,12 +101,10 @@ fn survivors(both: Comparison) -> Text {
 }
 
 fn load_cells(outcome: Outcome, disk: Int) -> List<Text> {
-  if is_idle(outcome, disk) { return ["idle", "-"] }
+  if outcome.layout.is_idle(disk) { return ["idle", "-"] }
   load = outcome.extra_loads[disk]
   [load.reads.with_commas(), percent(load.busy, outcome.elapsed_without_wait())]
 }
-
-fn is_idle(outcome: Outcome, disk: Int) -> Bool { outcome.layout.slots(disk) == 0 }
 
 fn findings(name: Str, outcome: Outcome, max_listed: Int) -> Text {
   var text = "{name}: {verdict(outcome)}.\n"

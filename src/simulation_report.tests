@@ -55,7 +55,6 @@ type Drawn { sample: Sample, stripes: FewStripes, first: u8, second: (u8, u8)? }
 
 // Returns the results, and each line of their report as a list of words.
 fn Drawn.simulate(self, max_played_wait: Delay = 1h) -> (Comparison, List<List<Text>>) {
-  design = @sample.design()
   failed_disk = Int(@first) % @sample.disks
   second_failure = @second.map(((further, wait)) => Failure {
     disk: @sample.other_disk(failed_disk, further),
@@ -70,8 +69,8 @@ fn Drawn.simulate(self, max_played_wait: Delay = 1h) -> (Comparison, List<List<T
     max_played_wait,
   }
 
-  both = simulation.compare(design, scenario)
-  text = report(design, scenario, both)
+  both = simulation.compare(@sample.design(), scenario)
+  text = report(scenario, both)
   (both, text.lines().map(line => line.words().map(word => "{word}")))
 }
 
