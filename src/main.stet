@@ -15,10 +15,12 @@ import ./report_parts
 import ./scenario { Failure, Scenario }
 import ./simulation
 import ./simulation_report
-import ./trials { TrialCount, Trials }
+import ./trials { Setting, TrialCount, Trials }
 
 // How many late reads and lost stripes a report lists without --all.
 const short_list = 5
+
+const default_seed = 1
 
 // The most that --stripes times the width may be, or --capacity times the disks. Each piece takes
 // some 18 bytes of memory.
@@ -43,48 +45,60 @@ data DesignOptions {
   blocks: Bool,  // list the disks of each block
 }
 
+// The help lists the options in this order, with each group's in its place.
 data SimulateOptions {
-  // pieces that a disk has room for, with parity, in place of --stripes (1 to 500000000 / DISKS)
-  capacity: Text?,
-  stripes: Stripes = 1_000_000,          // at most 500000000 / WIDTH, rounded up to whole repeats
-  first: u8 = 0,                         // the disk that fails, counting from 0
-  second: u8?,                           // another disk that fails
-  after: Wait?,                          // how long after the first it fails
-  interruptions: InterruptionCount = 3,  // of each rebuild, evenly spaced
-  pause: Delay = 30s,                    // how long an interruption lasts
-  checkpoint: Positive = 1_000,          // pieces rebuilt between checkpoints
-  batch: Positive = 48,                  // stripes that the rebuild asks for at once
-  rate: Positive = 100,                  // pieces a second, by waiting between batches
-  streams: StreamCount = 32,             // audio streams that are playing
-  block_time: Period = 6s,               // how long a block of audio plays for
-  buffer: Delay = 250ms,                 // how long before it's needed a block is asked for
-  seek: Delay = 8ms,                     // the time to reach a distant block
-  transfer: Period = 6ms,                // the time to read or write a block
-  seed: Int = 1,                         // chooses where and when each stream starts
-  all: Bool,                             // list every late read and lost stripe
+  size: SizeOptions,
+  failures: FailureOptions,
+  interruptions: InterruptionOptions,
+  throttle: ThrottleOptions,
+  station: StationOptions,
+  seed: Int = default_seed,  // chooses where and when each stream starts
+  all: Bool,                 // list every late read and lost stripe
 }
-  where (second is none) == (after is none), "--second and --after go together",
-    second != first, "--second is the disk that has already failed"
-
-const usual = SimulateOptions { capacity: none, second: none, after: none, all: false }
+  // These are here and not on FailureOptions, so that any option's bad value is refused first.
+  where (failures.second is none) == (failures.after is none), "--second and --after go together",
+    failures.second != failures.first, "--second is the disk that has already failed"
 
 data PlanOptions {
   batches: Numbers = Numbers { items: [8, 16, 32, 64] },  // to try as --batch, with commas
   rates: Numbers = Numbers { items: [50, 100, 200] },  // to try as --rate, with commas
   trials: TrialCount?,  // each fails the next disk, with the next seed; DISKS by default
   margin: Delay = 50ms,  // the least slack that's safe
+  size: SizeOptions,
+  interruptions: InterruptionOptions,
+  station: StationOptions,
+  seed: Int = default_seed,  // of the first trial
+}
+
+data SizeOptions {
   // pieces that a disk has room for, with parity, in place of --stripes (1 to 500000000 / DISKS)
   capacity: Text?,
-  stripes: Stripes = usual.stripes,  // at most 500000000 / WIDTH, rounded up to whole repeats
-  interruptions: InterruptionCount = usual.interruptions,  // of each rebuild, evenly spaced
-  pause: Delay = usual.pause,  // how long an interruption lasts
-  checkpoint: Positive = usual.checkpoint,  // pieces rebuilt between checkpoints
-  streams: StreamCount = usual.streams,  // audio streams that are playing
-  block_time: Period = usual.block_time,  // how long a block of audio plays for
-  buffer: Delay = usual.buffer,  // how long before it's needed a block is asked for
-  seek: Delay = usual.seek,  // the time to reach a distant block
-  transfer: Period = usual.transfer,  // the time to read or write a block
-  seed: Int = usual.seed,  // of the first trial
+  stripes: Stripes = 1_000_000,  // at most 500000000 / WIDTH, rounded up to whole repeats
+}
+
+data FailureOptions {
+  first: u8 = 0,  // the disk that fails, counting from 0
+  second: u8?,    // another disk that fails
+  after: Wait?,   // how long after the first it fails
+}
+
+data InterruptionOptions {
+  count: InterruptionCount = 3,  // of each rebuild, evenly spaced
+  pause: Delay = 30s,            // how long an interruption lasts
+  checkpoint: Positive = 1_000,  // pieces rebuilt between checkpoints
+}
+
+data ThrottleOptions {
+  batch: Positive = 48,  // stripes that the rebuild asks for at once
+  rate: Positive = 100,  // pieces a second, by waiting between batches
+}
+
+data StationOptions {
+  streams: StreamCount = 32,  // audio streams that are playing
+  block_time: Period = 6s,    // how long a block of audio plays for
+  buffer: Delay = 250ms,      // how long before it's needed a block is asked for
+  seek: Delay = 8ms,          // the time to reach a distant block
+  transfer: Period = 6ms,     // the time to read or write a block
 }
 
 data Numbers { items: List<Positive> }
@@ -108,14 +122,31 @@ type Wait = Duration where it >= 0s
 
 Command is cli.Cli
 DesignOptions is cli.Cli
+SimulateOptions is cli.Cli
+PlanOptions is cli.Cli { batches as "--batches LIST", rates as "--rates LIST" }
+SizeOptions is cli.Cli { capacity as "--capacity N" }
+FailureOptions is cli.Cli { first as "--fail DISK", second as "--second DISK" }
+InterruptionOptions is cli.Cli { count as "--interruptions N" }
+ThrottleOptions is cli.Cli
+StationOptions is cli.Cli
 
-SimulateOptions is cli.Cli {
-  capacity as "--capacity N", first as "--fail DISK", second as "--second DISK"
+// What `simulate` or `plan` was asked to run, before it's checked. A plan leaves the failures and
+// the throttle at their defaults, since each of its trials and settings puts in its own.
+data Request {
+  disks: DiskCount,
+  width: Width,
+  size: SizeOptions,
+  failures: FailureOptions = FailureOptions { second: none, after: none },
+  interruptions: InterruptionOptions,
+  throttle: ThrottleOptions = ThrottleOptions {},
+  station: StationOptions,
+  seed: Int,
+  all: Bool = false,
+  trials: TrialCount = 1,
 }
 
-PlanOptions is cli.Cli {
-  batches as "--batches LIST", rates as "--rates LIST", capacity as "--capacity N"
-}
+// A request that has passed its checks.
+data Prepared { found: Found, capacity: Capacity?, scenario: Scenario }
 
 type NoDesign { disks: DiskCount, width: Width }
 
@@ -137,12 +168,85 @@ fn read_command() -> Command {
   command
 }
 
+fn SimulateOptions.request(self, disks: DiskCount, width: Width) -> Request {
+  SimulateOptions { size, failures, interruptions, throttle, station, seed, all } = self
+  Request { disks, width, size, failures, interruptions, throttle, station, seed, all }
+}
+
+fn PlanOptions.request(self, disks: DiskCount, width: Width) -> Request {
+  PlanOptions { size, interruptions, station, seed, .. } = self
+  Request { disks, width, size, interruptions, station, seed, trials: @trials else disks }
+}
+
+// Each step can refuse the request, and the user sees only the first refusal. So their order is
+// part of the program's behavior, and so is the order of the checks in `scenario_for`.
+fn prepare(request: Request) -> Prepared {
+  capacity = capacity_for(request.size.capacity, request.disks)
+  asked = scenario_for(request)
+  found = find_design(request.disks, request.width)
+  Prepared { scenario: fit(asked, found.design, capacity), found, capacity }
+}
+
 // The option is read as text, so that even a number past 64 bits is told the most that it can be.
 fn capacity_for(option: Text?, disks: DiskCount) -> Capacity? {
   text = try option
   most = max_pieces / disks
   if text.to_int() is some(pieces) and 1 <= pieces <= most { return pieces }
   fail cli.invalid("decluster", "--capacity must be an integer from 1 to {most} for {disks} disks")
+}
+
+fn scenario_for(request: Request) -> Scenario {
+  Request { disks, width, size, failures, interruptions, throttle, station, seed, .. } = request
+  if failures.first >= disks {
+    fail cli.invalid("decluster", "--fail is past the last disk")
+  }
+
+  var second_failure: Failure? = none
+  if (failures.second, failures.after) is (some(disk), some(at)) {
+    if disk >= disks {
+      fail cli.invalid("decluster", "--second is past the last disk")
+    }
+
+    second_failure = Failure { disk, at }
+  }
+
+  max_stripes = max_pieces / width
+  if size.stripes > max_stripes {
+    fail cli.invalid("decluster", "--stripes must be at most {max_stripes} for width {width}")
+  }
+
+  max_seed = Int.max_value() - (request.trials - 1)
+  if seed > max_seed {
+    fail cli.invalid(
+      "decluster",
+      "--seed must be at most {max_seed} with --trials {request.trials}",
+    )
+  }
+
+  Scenario {
+    stripes: size.stripes,
+    timing: Timing { seek: station.seek, transfer: station.transfer },
+    station: Station {
+      streams: station.streams,
+      block_time: station.block_time,
+      buffer: station.buffer,
+      seed,
+    },
+    policy: Policy {
+      batch: throttle.batch,
+      rate: throttle.rate,
+      checkpoint_every: interruptions.checkpoint,
+      interruptions: interruptions.count,
+      pause: interruptions.pause,
+    },
+    failed_disk: failures.first,
+    second_failure,
+    max_listed: if request.all { Int.max_value() } else { short_list },
+  }
+}
+
+fn find_design(disks: DiskCount, width: Width) -> Found {
+  catalog.find(disks, width) else fail NoDesign { disks, width }
 }
 
 // If there's a capacity, replaces the scenario's stripes with as many as fit.
@@ -164,117 +268,51 @@ fn fit(scenario: Scenario, design: Design, capacity: Capacity?) -> Scenario {
   Scenario { ..scenario, stripes }
 }
 
-fn scenario_for(options: SimulateOptions, disks: DiskCount, width: Width) -> Scenario {
-  if options.first >= disks {
-    fail cli.invalid("decluster", "--fail is past the last disk")
-  }
-
-  var second_failure: Failure? = none
-  if (options.second, options.after) is (some(disk), some(at)) {
-    if disk >= disks {
-      fail cli.invalid("decluster", "--second is past the last disk")
-    }
-
-    second_failure = Failure { disk, at }
-  }
-
-  max_stripes = max_pieces / width
-  if options.stripes > max_stripes {
-    fail cli.invalid("decluster", "--stripes must be at most {max_stripes} for width {width}")
-  }
-
-  Scenario {
-    stripes: options.stripes,
-    timing: Timing { seek: options.seek, transfer: options.transfer },
-    station: Station {
-      streams: options.streams,
-      block_time: options.block_time,
-      buffer: options.buffer,
-      seed: options.seed,
-    },
-    policy: Policy {
-      batch: options.batch,
-      rate: options.rate,
-      checkpoint_every: options.checkpoint,
-      interruptions: options.interruptions,
-      pause: options.pause,
-    },
-    failed_disk: options.first,
-    second_failure,
-    max_listed: if options.all { Int.max_value() } else { short_list },
-  }
-}
-
-fn trials_for(options: PlanOptions, disks: DiskCount, width: Width) -> Trials {
-  first_trial = SimulateOptions {
-    ..usual,
-    stripes: options.stripes,
-    interruptions: options.interruptions,
-    pause: options.pause,
-    checkpoint: options.checkpoint,
-    streams: options.streams,
-    block_time: options.block_time,
-    buffer: options.buffer,
-    seek: options.seek,
-    transfer: options.transfer,
-    seed: options.seed,
-  }
-
-  base = scenario_for(first_trial, disks, width)
-  count = options.trials else disks
-  max_seed = Int.max_value() - (count - 1)
-  if options.seed > max_seed {
-    fail cli.invalid("decluster", "--seed must be at most {max_seed} with --trials {count}")
-  }
-
-  Trials { base, count }
+// The line on capacity is asked for only if it's needed, since a plan has to build layouts for it.
+fn Prepared.heading(self, capacity_line: fn(Capacity) -> Text) -> Text {
+  var text = report_parts.design_summary(@found)
+  if @capacity is some(room) { text.add(capacity_line(room)) }
+  text
 }
 
 fn too_long() -> cli.Error {
   cli.invalid("decluster", "that would take more than {max_years} years")
 }
 
-fn find_design(disks: DiskCount, width: Width) -> Found {
-  catalog.find(disks, width) else fail NoDesign { disks, width }
+fn run_simulation(request: Request) -> Text {
+  prepared = prepare(request)
+  both = simulation.compare(prepared.found.design, prepared.scenario)
+  if max(both.declustered.elapsed, both.conventional.elapsed) > end_of_clock { fail too_long() }
+
+  heading = prepared.heading(room => {
+    report_parts.capacity_line(room, both.declustered.layout, both.conventional.layout)
+  })
+
+  heading + simulation_report.report(prepared.scenario, both)
+}
+
+fn run_plan(request: Request, settings: [Setting], margin: Delay) -> Text {
+  prepared = prepare(request)
+  to_run = Trials { base: prepared.scenario, count: request.trials }
+  made = plan.make(prepared.found.design, to_run, settings, margin) catch _ { fail too_long() }
+
+  heading = prepared.heading(room => {
+    // Whichever disk a trial fails, its fullest disks hold as much as the first trial's.
+    (declustered, conventional) = simulation.layouts(prepared.found.design, to_run.base)
+    report_parts.capacity_line(room, declustered, conventional)
+  })
+
+  heading + plan_report.report(request.disks, to_run, made)
 }
 
 fn run(command: Command) -> Text {
   match command {
     :design(disks, width, options) =>
       design_report.report(find_design(disks, width), options.blocks)
-    :simulate(disks, width, options) => {
-      capacity = capacity_for(options.capacity, disks)
-      asked = scenario_for(options, disks, width)
-      found = find_design(disks, width)
-      scenario = fit(asked, found.design, capacity)
-      both = simulation.compare(found.design, scenario)
-      if max(both.declustered.elapsed, both.conventional.elapsed) > end_of_clock { fail too_long() }
-
-      var text = report_parts.design_summary(found)
-      if capacity is some(room) {
-        text.add(
-          report_parts.capacity_line(room, both.declustered.layout, both.conventional.layout)
-        )
-      }
-
-      text + simulation_report.report(scenario, both)
-    }
+    :simulate(disks, width, options) => run_simulation(options.request(disks, width))
     :plan(disks, width, options) => {
       settings = trials.settings(options.batches.items, options.rates.items)
-      capacity = capacity_for(options.capacity, disks)
-      asked = trials_for(options, disks, width)
-      found = find_design(disks, width)
-      to_run = Trials { ..asked, base: fit(asked.base, found.design, capacity) }
-      made = plan.make(found.design, to_run, settings, options.margin) catch _ { fail too_long() }
-
-      var text = report_parts.design_summary(found)
-      if capacity is some(room) {
-        // Whichever disk a trial fails, its fullest disks hold as much as the first trial's.
-        (declustered, conventional) = simulation.layouts(found.design, to_run.base)
-        text.add(report_parts.capacity_line(room, declustered, conventional))
-      }
-
-      text + plan_report.report(disks, to_run, made)
+      run_plan(options.request(disks, width), settings, options.margin)
     }
   }
 }

@@ -361,7 +361,7 @@ fn scenario_of(arguments: Str, width: Int = 3) -> Scenario {
   words = "simulate 7 {width} {arguments}"
   command = cli.parse<Command>("decluster", words.words().list())
   :simulate(disks, _, options) = command else panic("it's a simulation")
-  scenario_for(options, disks, width)
+  scenario_for(options.request(disks, width))
 }
 
 test "every option reaches the simulation" {
@@ -1036,7 +1036,8 @@ fn trials_of(arguments: Str) -> Trials {
   words = "plan 7 3 {arguments}"
   command = cli.parse<Command>("decluster", words.words().list())
   :plan(disks, width, options) = command else panic("it's a plan")
-  trials_for(options, disks, width)
+  request = options.request(disks, width)
+  Trials { base: prepare(request).scenario, count: request.trials }
 }
 
 test "a plan's trial is the simulation with its disk and seed, by default or with every option" {
