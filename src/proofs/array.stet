@@ -1,5 +1,88 @@
-// Shows, a stripe at a time, that only a failure changes what's lost, and what two of them lose.
+// Shows that parity gives a piece back, that only a failure changes what's lost, and what two of
+// them lose. Nothing calls the first two lemmas, but they state what README.md calls proved.
 part of array
+
+// With the claim on `read`, this says that a block reads back as that block's audio.
+pub proof fn original_is_the_audio(layout: Layout, block: Int) {
+  require 0 <= block < layout.audio_blocks()
+  claim if layout.piece_of_block(block) returns piece { original(layout, piece) == audio_at(block) }
+}
+
+// No good piece is marked as missing, and no wiped one is trusted.
+pub proof fn marks_match_the_bits(array: Array, piece: Piece) {
+  require array.layout.has_piece(piece)
+  claim if array.lacks(piece.stripe, piece.position) {
+    array.is_wiped(piece)
+  } else {
+    array.bits_on_disk(piece) == original(array.layout, piece)
+  }
+}
+
+spec fn xor_of_others(layout: Layout, piece: Piece, count: Int) -> u64 {
+  if count <= 0 { return 0 }
+  before = xor_of_others(layout, piece, count - 1)
+  if count - 1 == piece.position { return before }
+  before ^ original(layout, Piece { stripe: piece.stripe, position: count - 1 })
+}
+
+proof fn others_give_piece(layout: Layout, piece: Piece, count: Int) {
+  require layout.has_piece(piece), 0 <= count <= layout.width
+
+  spec first_block = piece.stripe * (layout.width - 1)
+  spec is_past_parity = count > layout.parity_position(piece.stripe)
+  claim xor_of_others(layout, piece, count)
+    == xor_of_audio(first_block, count - Int(is_past_parity))
+      ^ (if is_past_parity { xor_of_audio(first_block, layout.width - 1) } else { 0 })
+      ^ (if count > piece.position { original(layout, piece) } else { 0 })
+
+  if count > 0 {
+    others_give_piece(layout, piece, count - 1)
+    spec was_past = count - 1 > layout.parity_position(piece.stripe)
+    xor_in_any_order(
+      xor_of_audio(first_block, count - 1 - Int(was_past)),
+      if was_past { xor_of_audio(first_block, layout.width - 1) } else { 0 },
+      if count - 1 > piece.position { original(layout, piece) } else { 0 },
+      original(layout, Piece { stripe: piece.stripe, position: count - 1 }),
+    )
+  }
+}
+
+proof fn xor_in_any_order(a: u64, b: u64, c: u64, next: u64) {
+  claim a ^ b ^ c ^ next == (a ^ next) ^ b ^ c
+  claim a ^ b ^ c ^ next == a ^ (b ^ next) ^ c
+  claim a ^ b ^ c == (a ^ next) ^ b ^ (c ^ next)
+  claim a ^ b ^ c == a ^ (b ^ next) ^ (c ^ next)
+}
+
+pub proof fn one_rebuild_makes_it_whole(array: Array, failed: Int) {
+  require 0 <= failed < array.layout.disks, array.is_whole_except(failed), array.is_rebuilt(failed)
+  claim array.is_whole()
+}
+
+// A rebuilt array can't be told from a new one.
+pub proof fn whole_arrays_are_equal(a: Array, b: Array, failed: Int) {
+  require a.layout == b.layout, 0 <= failed < a.layout.disks
+  require a.is_whole_except(failed), a.is_rebuilt(failed)
+  require b.is_whole_except(failed), b.is_rebuilt(failed)
+  claim identical(a, b)
+}
+
+pub proof fn one_failure_loses_nothing(array: Array, failed: Int, stripe: Int) {
+  require array.is_whole_except(failed), 0 <= stripe < array.layout.stripes()
+  claim not array.lacks_two(stripe)
+
+  // Only one disk lacks anything, and no stripe has two pieces there.
+  prove every a in 0..array.layout.width {
+    every b in 0..a { not (array.lacks(stripe, a) and array.lacks(stripe, b)) }
+  } by {
+    // This is why a layout has to keep a stripe's pieces apart.
+    pieces_are_on_different_disks(
+      array.layout,
+      Piece { stripe, position: a },
+      Piece { stripe, position: b },
+    )
+  }
+}
 
 spec fn is_beyond_repair(disks: [Disk], layout: Layout, stripe: Int, position: Int) -> Bool {
   state_of(disks, layout, stripe, position) is :blank | :hole and any other in 0..layout.width {
