@@ -18,7 +18,7 @@ import ./simulation_report
 import ./trials { Setting, TrialCount, Trials }
 
 // How many late reads and lost stripes a report lists without --all.
-const short_list = 5
+pub const short_list = 5
 
 const default_seed = 1
 
