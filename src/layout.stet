@@ -107,6 +107,11 @@ pub spec fn Layout.fullest_holds(self, pieces: Int) -> Bool {
     and any disk in 0..@disks { @pieces_on(disk) == pieces }
 }
 
+pub spec fn Layout.disks_with_no_stripe(self) -> Int {
+  opaque
+  empty_disks_before(self, @disks)
+}
+
 pub spec fn Layout.each_pair_shares(self, stripes: Int) -> Bool {
   every a in 0..@disks {
     every b in 0..@disks { a == b or @stripes_with(a, b) == stripes }
@@ -178,6 +183,7 @@ pub fn Layout.conventional(
 ) -> Layout {
   require width <= disks, 0 <= used_disk < disks
   claim result.fullest_holds(stripes.ceil_div(disks / width))
+  claim result.disks_with_no_stripe() == disks % width
 
   groups = disks / width
   var rows = List.filled_by(groups, group => List.filled_by(width, i => u8(group * width + i)))
@@ -191,6 +197,10 @@ pub fn Layout.conventional(
   prove layout.pieces_on(0) == layout.repeats by {
     repeats_share_alike(layout, 0, 0, layout.repeats)
     prove has_disk(layout.places[0], 0)
+  }
+
+  prove layout.disks_with_no_stripe() == disks % width by {
+    groups_leave_the_rest_empty(layout, max(used_disk, groups * width - 1))
   }
 
   layout
@@ -246,6 +256,9 @@ pub fn Layout.slots(self, disk: Int) -> Int { @repeats * @pieces[disk].size }
 pub fn Layout.is_idle(self, disk: Int) -> Bool { @slots(disk) == 0 }
 
 pub fn Layout.idle_disks(self) -> Int {
+  claim result == @disks_with_no_stripe()
+
+  proof empty_disks_are_idle(self, List.filled_by(@disks, disk => disk))
   List.filled_by(@disks, disk => disk).count(disk => @is_idle(disk))
 }
 

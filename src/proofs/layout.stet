@@ -72,6 +72,75 @@ proof fn separate_rows_share_no_disk(places: [List<Place>], disk: Int) {
   if places.size > 0 { separate_rows_share_no_disk(places[..places.size - 1], disk) }
 }
 
+spec fn empty_disks_before(layout: Layout, end: Int) -> Int {
+  range_list(0, end).count(disk => layout.pieces_on(disk) == 0)
+}
+
+proof fn empty_disks_are_idle(layout: Layout, disks: [Int]) {
+  require disks.size <= layout.disks, every i in 0..disks.size { disks[i] == i }
+  claim disks.count(disk => layout.is_idle(disk)) == empty_disks_before(layout, disks.size)
+
+  if disks.size > 0 {
+    spec last = disks.size - 1
+    empty_disks_are_idle(layout, disks[..last])
+    repeats_share_alike(layout, last, last, layout.repeats)
+  }
+}
+
+// The rows take the disks in order, except that the last row ends with `last`.
+spec fn is_grouped(layout: Layout, last: Int) -> Bool {
+  rows = layout.places.size
+  rows * layout.width - 1 <= last < layout.disks and every i in 0..rows {
+    every j in 0..layout.width {
+      layout.places[i][j].disk
+        == if i == rows - 1 and j == layout.width - 1 { last } else { i * layout.width + j }
+    }
+  }
+}
+
+proof fn groups_leave_the_rest_empty(layout: Layout, last: Int) {
+  require is_grouped(layout, last)
+
+  spec grouped = layout.places.size * layout.width
+  claim layout.disks_with_no_stripe() == layout.disks - grouped
+
+  prove every disk in 0..layout.disks {
+    (layout.pieces_on(disk) == 0) == (disk >= grouped - 1 and disk != last)
+  } by {
+    repeats_share_alike(layout, disk, disk, layout.repeats)
+    groups_have_just_their_disks(layout, last, disk)
+  }
+
+  count_empty_disks(layout, grouped - 1, last, layout.disks)
+}
+
+proof fn groups_have_just_their_disks(layout: Layout, last: Int, disk: Int) {
+  require is_grouped(layout, last), disk >= 0
+
+  spec rows = layout.places.size
+  claim (rows_with(layout.places, disk, disk) > 0)
+    == (disk < rows * layout.width - 1 or disk == last)
+
+  if disk < rows * layout.width - 1 {
+    prove layout.places[disk / layout.width][disk % layout.width].disk == disk
+  } else if disk == last {
+    prove layout.places[rows - 1][layout.width - 1].disk == disk
+  } else {
+    prove every i in 0..rows { not has_disk(layout.places[i], disk) }
+  }
+}
+
+proof fn count_empty_disks(layout: Layout, from: Int, used: Int, end: Int) {
+  require 0 <= from <= used, end >= 0
+  require every disk in 0..end {
+    (layout.pieces_on(disk) == 0) == (disk >= from and disk != used)
+  }
+
+  claim empty_disks_before(layout, end) == max(end - from, 0) - Int(used < end)
+
+  if end > 0 { count_empty_disks(layout, from, used, end - 1) }
+}
+
 // As many repeats fit in the whole array's room as fit in one disk's.
 proof fn repeats_fit_alike(disks: Int, width: Int, blocks: Int, per_disk: Int, capacity: Int) {
   require disks > 0, width > 0, blocks > 0, capacity >= 0, per_disk * disks == blocks * width
