@@ -153,7 +153,7 @@ fn World.repair(edit self, failure: Failure, policy: Policy) -> Repair {
   claim @clocks.skipped == old @clocks.skipped
   claim before Rebuild.new(_, used, _) { used == policy }
   claim result.disk == failure.disk and result.failed_at == failure.at
-  claim result.took == @clocks.to_elapsed(@clocks.played) - failure.at
+  claim result.took == @clocks.played + @clocks.skipped - failure.at
   claim if old @coming_failure is some(second) {
     (@coming_failure is none) == (second.at <= @clocks.played)
   }
