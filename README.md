@@ -1,110 +1,161 @@
 # decluster
 
-Will the music keep playing while a dead disk is rebuilt? `decluster` spreads parity stripes over
-disks by a balanced incomplete block design, so that every pair of disks shares equally many. It
-then simulates a radio station's playout through a failure and an interrupted rebuild, and reports
-each survivor's extra load and any late audio reads, beside those of conventional parity groups.
+Will the music keep playing while a dead disk is rebuilt? `decluster` answers that for a radio
+station's engineer. It simulates the station's playout while a disk fails and is rebuilt, and
+reports the extra load on each surviving disk and any audio that arrives late. It does so for two
+ways of laying out the disks, side by side, and it can find the quickest pace of rebuilding that
+keeps the music playing. The disks and the audio are made up, so it touches no real ones.
 
-    stet build -o tmp/decluster
+## The words that it uses
+- A *block* is a short stretch of audio, which plays for 6 seconds by default. A *stream* plays one
+  block after another.
+- A *stripe* is a few blocks and their *parity*, from which any one of them can be worked out again.
+  The blocks and the parity are the stripe's *pieces*, and each is on a different disk. The *width*
+  is the number of pieces in a stripe.
+- A *rebuild* works out each of a dead disk's pieces from the rest of its stripe, and writes it to a
+  spare disk. Its *throttle* is the *batch*, which is how many stripes it asks for at once, and the
+  *rate*, in pieces a second. After an interruption, it resumes from its last *checkpoint*.
+- A *layout* says which disks hold each stripe. The *conventional* layout splits the disks into
+  groups of the same width, so the dead disk's own group bears the whole rebuild. Any disks that are
+  left over are *idle*.
+- The *declustered* layout spreads that work over every disk. It follows a *design*, which is a list
+  of *disk sets* in which every pair of disks appears together equally often. A *repeat* is one
+  stripe on each of those sets, and the layout is a whole number of repeats.
 
-    tmp/decluster design 13 4 --blocks     # a design for 13 disks, with 4 pieces to a stripe
-    tmp/decluster design 36 18             # there's none, so it suggests nearby sizes
-    tmp/decluster simulate 36 6            # a million stripes, in about a second
-    tmp/decluster simulate 36 6 --batch 16 --rate 50 --interruptions 20
-    tmp/decluster simulate 13 4 --stripes 1000 --second 2 --after 1s --all
-    tmp/decluster simulate 13 4 --capacity 400   # as many stripes as fit, at 400 pieces to a disk
-    tmp/decluster simulate --help
-    tmp/decluster plan 36 6                # find a throttle that's safe, in about 40 seconds
+Mathematicians call such a list a balanced incomplete block design, and its disk sets "blocks". The
+program does too, in `design --blocks` and wherever it gives a design's size, as in "It has 13
+blocks". On this page, a block is always audio.
 
-Part of the report of `simulate 36 6`:
+## An example
+Build the program, at the top of the project.
+
+    $ stet build -o tmp/decluster
+    ...
+
+Here and below, `...` marks lines that are left out of the output. Each command takes the number of
+disks and then the width. This one simulates a failure among 13 disks, with stripes of width 4 and
+room for 4,000 pieces on each disk.
+
+    $ tmp/decluster simulate 13 4 --capacity 4000
+    ...
+    Conventional: 3 groups of 4 disks, and 1 left idle.
+    Disk 0 fails, with 32 streams playing. A rebuild meets 3 interruptions.
 
                                  declustered  conventional
-    Time to rebuild disk 0            29m26s        29m26s
-    Survivors with extra load       35 of 35       5 of 35
-    Busiest one's extra time           19.0%         57.3%
-    Late audio reads                       0            47
-
+    Stripes                           13,000        13,002
+    Time to rebuild disk 0             2m09s         2m18s
+    Pieces rebuilt again                   0           500
+    Survivors with extra load       12 of 12       3 of 12
+    Busiest one's extra time           11.0%         22.0%
+    Audio reads                          691           736
+    Late audio reads                       0             9
+    ...
     Declustered: the music keeps playing.
-    Conventional: the music stops 47 times, for up to 57.381ms.
 
-It exits with 0 after any report, 1 if it has no design for the size, 2 for a bad command line or
-a run that's too large or would last over 36,000 simulated years, counting any that are skipped, and
-3 if the report couldn't be written.
+    Conventional: the music stops 9 times, for up to 49.381ms.
+    ...
 
-## Sizing a run by its disks
-`simulate` and `plan` take `--capacity N` in place of `--stripes`, where N is how many pieces one
-disk has room for, parity included. The declustered layout then has DISKS times N divided by WIDTH
-stripes, rounded down to whole repeats of the design, so that every pair of disks still shares
-equally many. The conventional groups hold the same stripes, so they may need more than N pieces on
-a disk if some disks are idle. The run goes ahead, and the report's third line shows it:
+With the default throttle, the conventional groups stop the music. So ask for a plan, which tries
+twelve throttles against the failure of each disk in turn. The *slack* in its table is how long
+before it's needed a block arrives, at worst.
 
-    Capacity is 400. The fullest disk holds 400 declustered, and 434 conventional.
-
-That's for 13 disks and width 4, where each disk is in 4 blocks. So capacities of 400 to 403 all
-give 1,300 stripes, and one below 4 is refused with exit 2, since no repeat fits. So is a capacity
-for which DISKS times N is over 500,000,000, or one that's given with `--stripes`.
-
-## Planning a rebuild
-One run can be lucky. `plan` tries each of `--batches` with each of `--rates`, and puts every such
-*setting* through the same `--trials`. Trial i, counted from 0, is the `simulate` run that fails
-disk i modulo DISKS, with the seed plus i. For each layout, the table gives the longest rebuild, the
-total of late reads and the least *slack*, which is how long before it's needed a read arrives. The
-slack is negative if a read was late, and `unread` if any trial read no audio.
-
-Part of the report of `plan 36 6`, which took 40 seconds on two cores, and a minute on one:
-
-    Each setting meets 36 trials, failing 36 of the 36 disks.
+    $ tmp/decluster plan 13 4 --capacity 4000
+    ...
+    Each setting meets 13 trials, failing 13 of the 13 disks.
 
                  declustered                   conventional
-    Batch  Rate      rebuild  late      slack       rebuild   late       slack
-        8   200       24m31s     0  174.057ms        20m40s      0   160.561ms
-       16   200       21m25s     0  166.367ms        19m36s      0   114.743ms
-       32   200       19m52s     0  154.412ms        19m03s      0    15.106ms
-       64   200       19m05s     0       96ms        18m46s  7,674  -171.237ms
+    Batch  Rate      rebuild  late      slack       rebuild  late       slack
+    ...
+       16   200        1m57s     0  173.568ms         2m01s     0   124.075ms
+    ...
+       32   200        1m56s     0  124.119ms         2m00s     0    29.964ms
+    ...
+       64   200        1m55s     0   12.576ms         2m00s   215  -159.974ms
 
-    Declustered: use --batch 64 --rate 200 --buffer 250ms.
-      The rebuild takes up to 19m05s. The least slack is 96ms, with --fail 8 --seed 9.
+    Declustered: use --batch 32 --rate 200 --buffer 250ms.
+      The rebuild takes up to 1m56s. The least slack is 124.119ms, with --fail 3 --seed 4.
 
     Conventional: use --batch 16 --rate 200 --buffer 250ms.
-      The rebuild takes up to 19m36s. The least slack is 114.743ms, with --fail 34 --seed 35.
+      The rebuild takes up to 2m01s. The least slack is 124.075ms, with --fail 8 --seed 9.
 
-A setting is *safe* if its least slack is at least `--margin`, and the advice is the safe one whose
-longest rebuild is shortest. If there's none, it tries again with the buffer doubled, up to four
-times. To replay the tightest trial, paste the advice's options into `simulate`, with any others
-that it shares with the plan, such as `--capacity`.
+To replay the advice for the groups in its tightest trial, paste the options from those last two
+lines into `simulate`. Add any others that you gave the plan and that `simulate` shares, such as
+`--capacity`.
+
+    $ tmp/decluster simulate 13 4 --capacity 4000 --batch 16 --rate 200 --buffer 250ms --fail 8 --seed 9
+    ...
+    Time to rebuild disk 8             1m57s         2m01s
+    ...
+    Late audio reads                       0             0
+    ...
+    Conventional: the music keeps playing.
+
+Here are some more commands to try.
+
+    tmp/decluster design 13 4 --blocks   # lists the design's disk sets
+    tmp/decluster design 36 18           # finds no design, so it suggests nearby sizes
+    tmp/decluster simulate 36 6          # runs a million stripes, in about a second
+    tmp/decluster simulate 36 6 --batch 16 --rate 50 --interruptions 20
+    tmp/decluster simulate 13 4 --stripes 1000 --second 2 --after 1s --all   # fails a second disk
+    tmp/decluster simulate --help        # gives each option's range and default, as plan's does
+
+## Sizing a run
+A run has a million stripes unless you give `--stripes`, and that number is rounded up to whole
+repeats, so that every pair of disks shares equally many.
+
+`simulate` and `plan` also take `--capacity N` in place of `--stripes`, where N is how many pieces
+one disk has room for, parity included. The declustered layout then has DISKS times N divided by
+WIDTH stripes, rounded down to whole repeats. The conventional groups hold the same stripes, so they
+may need more than N pieces on a disk if some disks are idle. The run goes ahead, and the report's
+third line shows it. This is that line in the example:
+
+    Capacity is 4,000. The fullest disk holds 4,000 declustered, and 4,334 conventional.
+
+With 13 disks and width 4, a repeat puts 4 pieces on each disk. So capacities of 4,000 to 4,003 all
+give 13,000 stripes, and one below 4 is refused, since no repeat fits.
+
+## How a plan chooses
+One run can be lucky. So `plan` pairs each of `--batches` with each of `--rates`, and puts every
+such *setting* through the same `--trials`. Trial i, counted from 0, is the `simulate` run that
+fails disk i modulo DISKS, with the seed plus i. For each layout, the table gives the longest
+rebuild, the total of late reads and the least slack. The slack is negative if a read was late, and
+`unread` if any trial read no audio.
+
+A setting is *safe* if its least slack is at least `--margin`, so one that's `unread` never is. The
+advice is the safe setting whose longest rebuild is shortest, and it names the earliest trial that
+has the least slack. If no setting is safe, the plan tries again with `--buffer` doubled, up to four
+times. The table is always for the buffer as given.
 
 A layout *may be overloaded* if `--streams` times the sum of `--seek` and `--transfer` is at least
 `--block-time` times its disks, leaving out idle ones. A buffer could then look safe merely by
 outlasting the rebuild. So whatever its table shows, no longer buffer is tried for it, and its whole
-advice is this line. The other layout is judged by itself, and the exit is still 0.
+advice is the line below. The other layout is judged by itself, and the exit code is still 0.
 
     Declustered: no advice, since the streams may overload even healthy disks.
 
 That rule assumes a seek for every read, and a station just below it may still fall behind.
 
-**Safe means safe in these trials.** Another seed, a second failure or a real disk may do worse.
-With `36 6 --batch 36 --rate 160`, the groups play on through the first 13 trials, and stop three
+**Safe means safe in these trials.** Another seed, a second failure or a real disk may do worse. In
+`plan 36 6 --batches 36 --rates 160`, the groups play on through the first 13 trials, and stop three
 times in the full 36. So leave a margin, and ask for more trials if it's close.
 
-A plan's time grows with the settings times the trials, and each doubling takes as long again. It
-needs about as much memory as `simulate`, or up to twice as much with huge batches, however many
-trials it has. The table adds some 600 bytes for each setting.
-
 ## The model
-- **Designs.** It takes the smallest that it can get from projective planes, complete designs,
-  orbits in a finite field or on a projective line, a search for difference families, and the
-  complements of those. Up to 44 disks, it has every possible width up to 12.
-- **Disks.** Each serves one request at a time, in order. A request costs a transfer, and a seek
-  unless its block is next or just ahead. A block holds 8 bytes of noise, but the default timings
-  are those of 1 MiB of CD audio on a hard disk. One limit of the model is that the second disk to
-  fail still serves the reads that it was asked for before it failed. That takes under a second by
-  default, but with `--batch 200000` a stream can wait 20 minutes for a dead disk.
+- **Designs.** The program takes the smallest design that it can get from projective planes,
+  complete designs, orbits in a finite field or on a projective line, a search for difference
+  families, and the complements of those. Up to 44 disks, it has every possible width up to 12. If
+  it has none for a size, it suggests nearby sizes that differ in only the disks or only the width.
+- **Disks.** Each disk serves one request at a time, in order. A request costs a transfer, and a
+  seek unless its piece is next or just ahead. A piece holds 8 bytes of noise, but the default
+  timings are those of 1 MiB of CD audio on a hard disk. One limit of the model is that the second
+  disk to fail still serves the reads that it was asked for before it failed. That takes under a
+  second by default, but with `--batch 200000` a stream can wait 20 minutes for a dead disk.
 - **Playout.** Each stream plays consecutive blocks, and asks for each one `--buffer` before it's
   needed. A block on a dead disk is read from the rest of its stripe. A late block is dead air.
-- **Rebuild.** It asks for `--batch` stripes at once, and writes the pieces to a spare. A batch
-  goes at full speed, and then the next waits long enough to keep the average to `--rate` pieces a
-  second. So a lower rate makes the bursts rarer, and only a smaller batch makes them shorter. An
-  interruption destroys what it wrote since its last checkpoint.
+- **Rebuild.** A blank spare takes a dead disk's place at once. So declustering lightens the
+  survivors' load, but the spare sets the pace. The rebuild asks for `--batch` stripes at once, at
+  full speed, and then waits long enough to keep the average to `--rate` pieces a second. So a lower
+  rate makes the bursts rarer, and only a smaller batch makes them shorter. An interruption destroys
+  what was written to the spare since the last checkpoint.
 - **Between failures.** If the first rebuild ends before the second disk fails, the station plays on
   through the wait, for one hour at most, and those reads count like any others. The rest of the
   wait is skipped, with the streams and disks as they stand. The wait is in neither rebuild's time.
@@ -113,14 +164,32 @@ trials it has. The table adds some 600 bytes for each setting.
   extra time is the share of the simulation that it spends on them, leaving out any wait between
   failures.
 
+## Limits
 A run is refused if `--stripes` times the width is over 500,000,000, so width 6 allows 83,333,333
-stripes. Each piece needs 18 bytes, so a run at the limit needs 9 GB, and a minute or two. Lost
-stripes add to that. If all of them are lost at width 2, it needs 11 GB, or about 21 GB to list them
-with `--all`. Nothing checks that the machine has that much, so a smaller one may still run out. A
-run also takes time for each audio read, so a huge number of streams or pauses is slow.
+stripes. The same limit applies to `--capacity` times the disks. A run is also refused if it would
+last over 36,000 simulated years, counting any that are skipped.
+
+Each piece needs 18 bytes, so a run at the limit needs 9 GB, and a minute or two. Lost stripes add
+to that. If all of them are lost at width 2, it needs 11 GB, or about 21 GB to list them with
+`--all`. Nothing checks that the machine has that much, so a smaller one may still run out. A run
+also takes time for each audio read, so a huge number of streams or pauses is slow.
 
 Each late read that `--all` lists needs about 140 bytes more. `simulate 36 6 --stripes 20000
 --streams 20000` takes 14 MB, but nearly 700 MB to list its 4.9 million late reads.
+
+A plan's time grows with the settings times the trials, and each doubling of the buffer takes as
+long again. `plan 36 6` takes about 40 seconds on two cores, and a minute on one, and it's meant
+never to take over two minutes. A plan needs about as much memory as `simulate`, or up to twice as
+much with huge batches, however many trials it has. Its table adds some 600 bytes for each setting.
+
+## Exit codes
+| Code | Meaning |
+|-|-|
+| 0 | It printed a report, even if that says that the music stops or gives no advice. |
+| 1 | It has no design for that number of disks and width. |
+| 2 | The command line is wrong, or the run is refused as too small, too large or too long. |
+| 3 | The report couldn't be written. |
+| 102 | It asked for memory and was refused. Some systems kill it instead. |
 
 ## What's proved
 The proofs are about the figures that a simulation or a plan works out. Most are claims on
