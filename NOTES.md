@@ -42,7 +42,7 @@ None.
 
 ### Designs and layouts
 - A size has no design if the width isn't below the disk count, or if no family gives one whose
-  blocks name at most 4,194,304 disks in all. One may still exist in theory.
+  disk sets name at most 4,194,304 disks in all. One may still exist in theory.
 - For a suggestion, fewer disks, more disks, narrower and wider each offer their nearest size, if
   they have one. The nearest two of those are given, with ties.
 - The disk that fails first is never an idle one. If the second is, its rebuild time is shown as

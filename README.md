@@ -192,88 +192,124 @@ much with huge batches, however many trials it has. Its table adds some 600 byte
 | 102 | It asked for memory and was refused. Some systems kill it instead. |
 
 ## What's proved
-The proofs are about the figures that a simulation or a plan works out. Most are claims on
-`compare`, in src/simulation.stet, or on `make`, in src/plan.stet. These gaps apply to all of them,
-and are only tested:
-- Reading the options, printing the figures, and that the program never panics.
-- That the first disk is really wiped when a run starts. The proofs would also pass a run in which
-  it never failed, and so had nothing to rebuild.
-- Timing: when a read is due, when it arrives, and how far a rebuild has got by a given time.
+The compiler has proved each rule in this section for every input. The proofs are about the figures
+that a simulation or a plan works out, when it finishes. They don't cover reading the options,
+printing the figures or the model's timing, so read "What's only tested" too. Most are claims on
+`compare`, in src/simulation.stet, or on `make`, in src/plan.stet.
 
 ### Layouts and sizes
 - No stripe puts two of its pieces on one disk, in either layout.
 - In the declustered layout, every pair of disks shares equally many stripes, and the count of them
   is exact.
-- In `simulate`, no declustered disk holds more pieces than `--capacity`. In `plan`, that's proved
-  of the layout in the line on capacity. That its trials are the same size is only tested.
+- In `simulate`, no declustered disk holds more pieces than `--capacity`. In `plan`, that's true of
+  the layout that the line on capacity describes.
 - The number of stripes that's worked out for a capacity is exactly that of the whole repeats that
-  fit. That the run uses all of them, and when a capacity is refused, is only tested.
+  fit.
 - The count for a layout's fullest disk is exact, and is the same whichever disk fails.
+- The count of idle disks is that of the disks that hold no stripe. In the conventional layout it's
+  DISKS modulo WIDTH, whichever disk fails.
 - No run starts if its stripes times the width are over 500,000,000, counting them before they're
-  rounded up. That runs up to the limit are allowed is only tested.
+  rounded up.
 - A suggested size can be built, gives the suggested design, and differs in only the disks or only
-  the width. That there are suggestions, and that they're the nearest, is only tested.
+  the width.
 
 ### Failures and rebuilds
 - A read gives what was written or nothing, after any failures, rebuilding and interruptions. It
   gives nothing only if that piece and another of its stripe have really been wiped.
 - A failure wipes just its own disk's pieces. Rebuilding, checkpoints and interruptions never change
   what can be read.
-- The rebuilds end, however often they're interrupted. It's only tested that they meet every
-  interruption that was asked for, and that other work ends, such as finding a design.
+- The rebuilds end, however often they're interrupted.
 - If only one disk fails, no stripe is lost and no read finds its audio missing. At the end, every
   piece is on its own disk as it was written, and is checkpointed.
 - If a second disk fails, the lost stripes are exactly those with one piece on it, and another on
   the part of the first disk that wasn't rebuilt yet. Those pieces end up wiped, every other is on
   its disk as it was written, and the count of blocks that read back is exact.
 - When a second disk fails, at most one of the pieces that count as rebuilt is still to be written.
-  It's only tested that a piece also waits for its reads and for any checkpoint, and that it's
-  written afresh after an interruption has destroyed it.
 - A second failure after the first rebuild has ended loses no stripe.
-- Each layout's skipped time is exactly the part of its wait that's past the limit on playing. That
-  the limit is an hour, and that the report shows the time, is only tested.
+- Each layout's skipped time is exactly the part of its wait that's past the limit on playing.
 - Both layouts get the same station, seed, audio library, disk timing and rebuild options. Both
   record the disks and times of failure that were asked for. The second disk may be one that the
   conventional groups leave idle.
 
 ### Playout
 - Of the reads that playout makes, it counts as late exactly those that arrive after they're needed.
-  The least slack is that of one of those reads, and none has less. It's only tested that playout
-  runs through each rebuild and for up to an hour between them, and that its counts are the ones in
-  the report.
+  The least slack is that of one of those reads, and none has less.
 - The verdict is "the music keeps playing" exactly when some audio was read, none was late and no
   stripe was lost. After any late read, it says that the music stops.
 
 ### Plans
-- Each trial has the rebuild time, late reads and least slack that `simulate` would find.
+- Each trial has the rebuild time, late reads and least slack that a full simulation would find.
 - Every setting and both layouts face the same trials, and all of them. The longest rebuild, the
-  total of late reads, the least slack and the earliest trial with that slack are exact. It's only
-  tested that each batch is paired with each rate, and that a trial gets the right disk, seed and
-  options.
+  total of late reads, the least slack and the earliest trial with that slack are exact.
 - The advised setting is safe at the advised buffer: every trial there read some audio, and none of
   it was late. No safe setting has a shorter longest rebuild, or wins a tie with it.
 - A plan never advises a setting, or a longer buffer, for a layout that may be overloaded, and it
-  says that of just the layouts that meet the rule. That the disks left out of the rule are the ones
-  that hold no stripe is only tested. Nothing shows that a station below the limit keeps up.
+  says that of just the layouts that meet the rule.
 - A plan says that no setting is safe only if that's so at the buffer that it names. It says that
   every setting has a trial that reads no audio only if that's so. Other trials may still have late
   reads, which the table shows.
-- The table is for the buffer as given, and the advice for that buffer doubled at most four times.
-  That it's doubled just as far as is needed and allowed is only tested.
+- The table is for the buffer as given, and the advice is for that buffer doubled at most four
+  times.
 
 ## What's checked as it runs
 - Every design is checked before it's used, and that check is proved to pass only those in which
-  each pair of disks shares equally many blocks. The constructions themselves are only tested.
+  each pair of disks shares equally many disk sets.
 - Every audio read is compared with what was written. So is every block at the end of `simulate`.
 
 ## What's only tested
-- Timing, throttling, the spacing of interruptions, how long the music stops for, extra load and
-  "Late with no failure". Besides cases worked by hand, small simulations are compared figure by
-  figure with a plain version, in src/plain.tests. The timing model hasn't been compared with real
-  disks.
-- Which disks form the conventional groups, and how parity rotates.
-- Which sizes have a design, and that it's the smallest that the families give.
-- That the advice can be pasted into `simulate`, with `--capacity` or without, and when a plan is
-  refused, as it is if any trial passes 36,000 years. slow/plan.sh holds `plan 36 6` to two minutes.
-  Memory is measured by hand.
-- The command line, the exit codes and the rest of the report's wording.
+Nothing in this section is proved. Besides cases worked by hand, small simulations are compared
+figure by figure with a plain version, in src/plain.tests.
+
+### Every run
+These gaps apply to all of the proofs above.
+- Reading the options, printing the figures, the report's wording and the exit codes are only
+  tested. So is that the program never panics, and that work other than a rebuild ends, such as
+  finding a design.
+- It's only tested that the first disk is really wiped when a run starts. The proofs would also pass
+  a run in which it never failed, and so had nothing to rebuild.
+- Timing is only tested. That means when a read is due, when it arrives, and how far a rebuild has
+  got by a given time.
+
+### Layouts and sizes
+- Tests check how designs are constructed, which sizes have one, and that it's the smallest that the
+  families give.
+- They check that there are suggestions, and that those are the nearest.
+- They check which disks form the conventional groups, and how parity rotates.
+- They check that a run uses all of the stripes that fit its capacity, that a plan's trials are the
+  size that its line on capacity gives, and when a capacity is refused.
+- They check that runs up to the limit on size are allowed.
+
+### Failures and rebuilds
+- Tests check the throttle and the extra load, and that a rebuild meets every interruption that was
+  asked for, evenly spaced.
+- They check that a piece waits for its reads and for any checkpoint, and that it's written afresh
+  after an interruption has destroyed it.
+- They check that the limit on playing between failures is an hour, and that the report shows the
+  time that was skipped.
+
+### Playout
+- Tests check that playout runs through each rebuild and for up to an hour between them, and that
+  its counts are the ones in the report.
+- They check how long the music stops for, and the row "Late with no failure".
+
+### Plans
+- Tests check that each batch is paired with each rate, and that a trial gets the right disk, seed
+  and options.
+- They check that the buffer is doubled just as far as is needed and allowed.
+- They check that the advice can be pasted into `simulate`, with `--capacity` or without.
+- They check when a plan is refused, as it is if any trial passes 36,000 years.
+- The script slow/plan.sh holds `plan 36 6` to two minutes.
+
+## What isn't checked
+The timing model hasn't been compared with real disks. Nothing shows that a station below the limit
+on overload keeps up. The figures for memory were measured by hand.
+
+## Changing the program
+`stet prove` checks the proofs, and `stet test --scripts` runs the tests. The scripts in slow/ are
+run by hand, with the built program's path in PROGRAM. NOTES.md has the rules that must always hold,
+and the finer ones that this page leaves out.
+
+Start reading at src/main.stet, which checks a command line and hands it on. src/simulation.stet
+compares the layouts, and src/plan.stet chooses among trials. Both rest on src/world.stet, which
+runs one layout by the two clocks in src/clocks.stet. Each command has a report that's named for it,
+such as src/plan_report.stet, and the tests of whole commands are in src/commands/.
