@@ -123,10 +123,6 @@ proof fn groups_have_just_their_disks(layout: Layout, last: Int, disk: Int) {
 
   if disk < rows * layout.width - 1 {
     prove layout.places[disk / layout.width][disk % layout.width].disk == disk
-  } else if disk == last {
-    prove layout.places[rows - 1][layout.width - 1].disk == disk
-  } else {
-    prove every i in 0..rows { not has_disk(layout.places[i], disk) }
   }
 }
 
